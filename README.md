@@ -1,0 +1,2 @@
+# polyratio
+Exact ratios of polynomials in one variable, which remember the holes that canceling leaves.
