@@ -1,0 +1,102 @@
+// Exact rational numbers of any size.
+import big { Integer, Nat }
+import system
+import ./integers { exact_quotient, gcd, is_one }
+
+// A fraction is in lowest terms with a positive denominator, so `==` compares values.
+pub type Fraction { pub readonly numerator: Integer, pub readonly denominator: Integer }
+
+pub Fraction is Equal
+
+pub data DivisionByZero {}
+
+pub DivisionByZero is Shown {
+  fn text(self) -> Text { "can't divide by zero" }
+}
+
+pub data NotANumber { input: Text }
+
+pub NotANumber is Shown {
+  fn text(self) -> Text { "\"{@input}\" isn't a number such as 3, -0.25 or 2/3" }
+}
+
+pub fn Fraction.new(numerator: Integer, denominator: Integer) -> Fraction fails DivisionByZero {
+  if denominator.is_zero() { fail DivisionByZero {} }
+  lowest_terms(numerator, denominator)
+}
+
+pub fn Fraction.from_int(n: Int) -> Fraction {
+  Fraction { numerator: Integer.from_int(n), denominator: Integer.from_int(1) }
+}
+
+pub fn Fraction.from_ints(numerator: Int, denominator: Int) -> Fraction fails DivisionByZero {
+  Fraction.new(Integer.from_int(numerator), Integer.from_int(denominator))
+}
+
+// The same as `Fraction.new`, for a denominator that's known not to be zero.
+pub fn lowest_terms(numerator: Integer, denominator: Integer) -> Fraction {
+  require not denominator.is_zero()
+
+  common = gcd(numerator, denominator).mul_int(denominator.sign())
+  Fraction {
+    numerator: exact_quotient(numerator, common),
+    denominator: exact_quotient(denominator, common),
+  }
+}
+
+// Reads a whole number, a decimal such as "-0.25" or a fraction such as "2/3", without rounding.
+pub fn Fraction.parse(input: Str) -> Fraction fails NotANumber {
+  is_negative = input.starts_with("-")
+  unsigned = if is_negative { input[1..] } else { input.trim_prefix("+") }
+  magnitude = parse_unsigned(unsigned) else fail NotANumber { input }
+  if is_negative { magnitude.neg() } else { magnitude }
+}
+
+fn parse_unsigned(input: Str) -> Fraction? {
+  if input.cut('/') is (above, some(below)) {
+    denominator = try parse_digits(below)
+    if denominator.is_zero() { return none }
+    return lowest_terms(try parse_digits(above), denominator)
+  }
+
+  (whole, after_point) = input.cut('.')
+  places = after_point else ""
+  lowest_terms(try parse_digits("{whole}{places}"), Integer.from_int(10).pow(places.size))
+}
+
+fn parse_digits(digits: Str) -> Integer? {
+  (try Nat.parse_decimal(digits, system.no_limit)).to_integer()
+}
+
+pub fn Fraction.is_zero(self) -> Bool { @numerator.is_zero() }
+
+// Returns -1, 0 or 1.
+pub fn Fraction.sign(self) -> Int { @numerator.sign() }
+
+pub fn Fraction.neg(self) -> Fraction {
+  Fraction { numerator: @numerator.neg(), denominator: @denominator }
+}
+
+pub fn Fraction.add(self, other: Fraction) -> Fraction {
+  numerator = @numerator.mul(other.denominator).add(other.numerator.mul(@denominator))
+  lowest_terms(numerator, @denominator.mul(other.denominator))
+}
+
+pub fn Fraction.sub(self, other: Fraction) -> Fraction { @add(other.neg()) }
+
+pub fn Fraction.mul(self, other: Fraction) -> Fraction {
+  lowest_terms(@numerator.mul(other.numerator), @denominator.mul(other.denominator))
+}
+
+pub fn Fraction.div(self, other: Fraction) -> Fraction fails DivisionByZero {
+  Fraction.new(@numerator.mul(other.denominator), @denominator.mul(other.numerator))
+}
+
+// Returns the nearest float, or none if that would be infinite.
+pub fn Fraction.to_float(self) -> F64? { @numerator.divide_to_float(@denominator) }
+
+pub Fraction is Shown {
+  fn text(self) -> Text {
+    if is_one(@denominator) { "{@numerator}" } else { "{@numerator}/{@denominator}" }
+  }
+}

@@ -1,0 +1,13 @@
+// Small helpers for big integers.
+import big { Integer }
+
+pub fn gcd(a: Integer, b: Integer) -> Integer { a.magnitude.gcd(b.magnitude).to_integer() }
+
+pub fn is_one(n: Integer) -> Bool { n.to_int() == 1 }
+
+// Divides by a number that the caller knows to be a factor.
+pub fn exact_quotient(dividend: Integer, divisor: Integer) -> Integer {
+  division = dividend.div_rem_truncated(divisor) else panic("a factor is never zero")
+  if not division.remainder.is_zero() { panic("a factor leaves no remainder") }
+  division.quotient
+}
