@@ -1,0 +1,101 @@
+// Common and repeated factors of polynomials. Nothing here has to find a root.
+import big { Integer }
+import ./int_polynomial { IntPolynomial }
+import ./integers { gcd }
+
+// Two polynomials are `factor * left` and `factor * right`.
+pub data Common { factor: IntPolynomial, left: IntPolynomial, right: IntPolynomial }
+
+// Splits off the greatest common factor, which is primitive. `a` mustn't be zero.
+//
+// This is the heuristic gcd of Char, Geddes and Gonnet. It takes the gcd of the two values at a
+// large point, and reads that number's digits as coefficients. If the point is at least 2 more than
+// twice the largest coefficient of either polynomial, then a guess that divides both is their gcd.
+// A guess is wrong only when the other factors' values share a large divisor. That divides their
+// resultant, so a large enough point always succeeds.
+pub fn common_factor(a: IntPolynomial, b: IntPolynomial) -> Common {
+  require not a.is_zero()
+
+  if b.is_zero() {
+    return Common { factor: a.primitive(), left: IntPolynomial.constant(a.content()), right: b }
+  }
+
+  if a.is_constant() or b.is_constant() {
+    return Common { factor: IntPolynomial.one(), left: a, right: b }
+  }
+
+  (primitive_a, primitive_b) = (a.primitive(), b.primitive())
+  var bits = min(coefficient_bits(primitive_a), coefficient_bits(primitive_b)) + spare_bits
+  loop {
+    values_gcd = gcd(pack(primitive_a, bits), pack(primitive_b, bits))
+    factor = unpack(values_gcd, bits).primitive()
+    if a.checked_div(factor) is some(left) and b.checked_div(factor) is some(right) {
+      return Common { factor, left, right }
+    }
+
+    bits *= 2
+  }
+}
+
+// The method needs 2. The rest make a second guess rare.
+const spare_bits = 8
+
+fn coefficient_bits(polynomial: IntPolynomial) -> Int {
+  var bits = 0
+  for coefficient in polynomial.coefficients {
+    bits = max(bits, coefficient.magnitude.bit_length())
+  }
+
+  bits
+}
+
+// Returns the value at 2^bits.
+fn pack(polynomial: IntPolynomial, bits: Size) -> Integer {
+  var value = Integer.from_int(0)
+  for coefficient in reverse polynomial.coefficients { value = value.shl(bits).add(coefficient) }
+  value
+}
+
+// Returns the polynomial with the smallest coefficients that has this value at 2^bits.
+fn unpack(value: Integer, bits: Size) -> IntPolynomial {
+  require bits >= 2
+
+  half = Integer.from_int(1).shl(bits - 1)
+  var digits = List<Integer>(), rest = value
+  while not rest.is_zero() {
+    higher = rest.add(half).shr(bits)
+    digits.push(rest.sub(higher.shl(bits)))
+    rest = higher
+  }
+
+  IntPolynomial.new(digits)
+}
+
+// Returns the primitive polynomial that has the same roots, once each.
+pub fn square_free_part(polynomial: IntPolynomial) -> IntPolynomial {
+  require not polynomial.is_zero()
+
+  common_factor(polynomial, polynomial.derivative()).left.primitive()
+}
+
+// The roots of `factor` are those that occur exactly `multiplicity` times.
+pub data Repeated { factor: IntPolynomial, multiplicity: Size }
+
+// Returns the primitive square-free factors, in order of multiplicity, by Yun's algorithm.
+pub fn square_free_factors(polynomial: IntPolynomial) -> List<Repeated> {
+  require not polynomial.is_zero()
+
+  var factors = List<Repeated>(), multiplicity = 0
+  var split = common_factor(polynomial, polynomial.derivative())
+
+  // `split.left` has each root that occurs more than `multiplicity` times, once.
+  while not split.left.is_constant() {
+    multiplicity += 1
+    split = common_factor(split.left, split.right.sub(split.left.derivative()))
+    if not split.factor.is_constant() {
+      factors.push(Repeated { factor: split.factor, multiplicity })
+    }
+  }
+
+  factors
+}

@@ -1,0 +1,69 @@
+import ./samples { whole }
+
+// Euclid's algorithm, which is slow but has no guesses in it.
+fn plain_gcd(a: IntPolynomial, b: IntPolynomial) -> IntPolynomial {
+  if b.is_zero() { return a.primitive() }
+  if a.degree() < b.degree() { return plain_gcd(b, a) }
+  reduced = a.scale(b.leading()).add_multiple(b, a.leading().neg(), a.degree() - b.degree())
+  plain_gcd(reduced.primitive(), b)
+}
+
+fn expect_greatest(a: IntPolynomial, b: IntPolynomial) {
+  common = common_factor(a, b)
+  expect common.factor == plain_gcd(a, b)
+  expect common.factor.mul(common.left) == a and common.factor.mul(common.right) == b
+}
+
+test "the common factor is Euclid's" (shared_part: [Int; 3], left: [Int; 4], right: [i8; 4]) {
+  a = whole(shared_part).mul(whole(left))
+  if not a.is_zero() {
+    expect_greatest(a, whole(shared_part).mul(whole(right.map(n => Int(n)))))
+  }
+}
+
+test "the common factor is Euclid's for all small quadratics" {
+  var quadratics = List<IntPolynomial>()
+  for a in -1..=2 {
+    for b in -2..=2 {
+      for c in -2..=2 { quadratics.push(whole([a, b, c])) }
+    }
+  }
+
+  for a in quadratics.filter(quadratic => not quadratic.is_zero()) {
+    for b in quadratics { expect_greatest(a, b) }
+  }
+}
+
+test "a point where unrelated polynomials share a divisor doesn't mislead the guess" {
+  // x + 1 divides x + 1 + n (2^bits + 1) at 2^bits, and these are the first two points tried.
+  first = (1 << (1 + spare_bits)) + 1
+  second = (1 << (2 * (1 + spare_bits))) + 1
+  expect_greatest(whole([1, 1]), whole([1, 1 + each(first, first * second)]))
+
+  // Here the point is a root of one of them.
+  expect_greatest(whole([1, 1]), whole([1, 1 - first]))
+}
+
+test "a root near a power of two isn't missed" {
+  root = (1 << each(1..40)) + each(-1, 0, 1)
+  expect_greatest(whole([1, -root, 0]), whole([1, -root]).mul(whole([1, 1])))
+}
+
+test "square-free factors are grouped by multiplicity" {
+  pieces = [whole([1, 0]), whole([2, -1]), whole([1, 0, 1]), whole([1, 0, -2])]
+  counts = [each(0, 1, 2), each(0, 1, 5), each(0, 2, 3), each(0, 1, 3)]
+  var product = whole([-6]), radical = whole([1]), expected = List<Repeated>()
+  for multiplicity in 1..=5 {
+    var factor = whole([1])
+    for at, piece in pieces {
+      if counts[at] == multiplicity { factor = factor.mul(piece) }
+    }
+
+    if not factor.is_constant() { expected.push(Repeated { factor, multiplicity }) }
+    product = product.mul(factor.pow(u64(multiplicity)))
+    radical = radical.mul(factor)
+  }
+
+  expect square_free_factors(product) == expected
+  expect square_free_part(product) == radical
+}
