@@ -1,0 +1,129 @@
+// Polynomials in one variable, with exact fractions as their coefficients.
+import big { Integer }
+import ./fraction { DivisionByZero, Fraction, lowest_terms }
+import ./int_polynomial { IntPolynomial }
+import ./integers { exact_quotient, gcd, is_one }
+
+// The polynomial is `whole / divisor`, with the least positive divisor that makes `whole` whole. So
+// `==` compares values.
+pub type Polynomial { whole: IntPolynomial, divisor: Integer }
+
+pub Polynomial is Equal
+
+// Returns `whole / divisor`.
+pub fn over(whole: IntPolynomial, divisor: Integer) -> Polynomial {
+  require not divisor.is_zero()
+
+  common = whole.common_divisor(divisor).mul_int(divisor.sign())
+  Polynomial { whole: whole.unscale(common), divisor: exact_quotient(divisor, common) }
+}
+
+pub fn from_whole(take whole: IntPolynomial) -> Polynomial {
+  Polynomial { whole, divisor: Integer.from_int(1) }
+}
+
+// These two aren't methods, so that the package's users don't see them.
+pub fn whole_of(polynomial: Polynomial) -> read IntPolynomial { polynomial.whole }
+
+pub fn divisor_of(polynomial: Polynomial) -> read Integer { polynomial.divisor }
+
+// The highest power comes first, as it's written.
+pub fn Polynomial.new(coefficients: [Fraction]) -> Polynomial {
+  var divisor = Integer.from_int(1)
+  for coefficient in coefficients {
+    divisor =
+      divisor.mul(exact_quotient(coefficient.denominator, gcd(divisor, coefficient.denominator)))
+  }
+
+  scaled = coefficients.map(each => each.numerator.mul(exact_quotient(divisor, each.denominator)))
+  over(IntPolynomial.new(scaled.reversed()), divisor)
+}
+
+// The highest power comes first, so [1, 0, -4] is x^2 - 4.
+pub fn Polynomial.from_ints(coefficients: [Int]) -> Polynomial {
+  Polynomial.new(coefficients.map(Fraction.from_int))
+}
+
+pub fn Polynomial.is_zero(self) -> Bool { @whole.is_zero() }
+
+// The zero polynomial's degree is -1.
+pub fn Polynomial.degree(self) -> Int { @whole.degree() }
+
+// Returns the coefficient of x^power.
+pub fn Polynomial.coefficient(self, power: Size) -> Fraction {
+  lowest_terms(@whole.coefficient(power), @divisor)
+}
+
+// The highest power comes first. The zero polynomial has none.
+pub fn Polynomial.coefficients(self) -> List<Fraction> {
+  @whole.coefficients.reversed().map(coefficient => lowest_terms(coefficient, @divisor))
+}
+
+pub fn Polynomial.evaluate(self, point: Fraction) -> Fraction {
+  value = @whole.evaluate(point)
+  lowest_terms(value.numerator, value.denominator.mul(@divisor))
+}
+
+pub fn Polynomial.neg(self) -> Polynomial { Polynomial { whole: @whole.neg(), divisor: @divisor } }
+
+pub fn Polynomial.add(self, other: Polynomial) -> Polynomial {
+  common = gcd(@divisor, other.divisor)
+  own_scale = exact_quotient(other.divisor, common)
+  other_scale = exact_quotient(@divisor, common)
+  over(@whole.scale(own_scale).add_multiple(other.whole, other_scale), @divisor.mul(own_scale))
+}
+
+pub fn Polynomial.sub(self, other: Polynomial) -> Polynomial { @add(other.neg()) }
+
+pub fn Polynomial.mul(self, other: Polynomial) -> Polynomial {
+  over(@whole.mul(other.whole), @divisor.mul(other.divisor))
+}
+
+// Returns the quotient and the remainder, whose degree is lower than that of `other`.
+pub fn Polynomial.div_rem(self, other: Polynomial) -> (Polynomial, Polynomial)
+    fails DivisionByZero {
+  if other.is_zero() { fail DivisionByZero {} }
+  divide(self, other)
+}
+
+// The same as `div_rem`, for a divisor that's known not to be zero.
+pub fn divide(dividend: Polynomial, by: Polynomial) -> (Polynomial, Polynomial) {
+  require not by.is_zero()
+
+  // Each step divides by the leading coefficient once, so this scale keeps them all whole.
+  scale = by.whole.leading().pow(max(0, dividend.degree() - by.degree() + 1))
+  division = dividend.whole.scale(scale).div_rem(by.whole)
+  divisor = dividend.divisor.mul(scale)
+  (over(division.quotient.scale(by.divisor), divisor), over(division.remainder, divisor))
+}
+
+// Writes the polynomial in a variable of your choice, as in "s^2 - (1/2)s + 3".
+pub fn Polynomial.text_in(self, variable: Str) -> Text {
+  if @is_zero() { return "0" }
+  var text = ""
+  for power in reverse 0..@whole.coefficients.size {
+    coefficient = @coefficient(power)
+    if coefficient.is_zero() { continue }
+    is_negative = coefficient.sign() < 0
+    if power < @degree() {
+      text.add(if is_negative { " - " } else { " + " })
+    } else if is_negative {
+      text.add("-")
+    }
+
+    text.add(term_text(if is_negative { coefficient.neg() } else { coefficient }, variable, power))
+  }
+
+  text
+}
+
+fn term_text(magnitude: Fraction, variable: Str, power: Size) -> Text {
+  if power == 0 { return "{magnitude}" }
+  raised: Text = if power == 1 { variable } else { "{variable}^{power}" }
+  if not is_one(magnitude.denominator) { return "({magnitude}){raised}" }
+  if is_one(magnitude.numerator) { raised } else { "{magnitude}{raised}" }
+}
+
+pub Polynomial is Shown {
+  fn text(self) -> Text { @text_in("x") }
+}
