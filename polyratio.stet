@@ -1,11 +1,98 @@
 // Exact ratios of polynomials in one variable, which remember the holes that canceling leaves.
+//
+//     ratio = Ratio.from_ints([1, 0, -1], [1, -1])  // x + 1, where x - 1 != 0
+//     expect ratio.evaluate(Fraction.from_int(1)) == :hole(Fraction.from_int(2))
 
 pub module
 
-import ./algebra/fraction
-import ./algebra/polynomial
+part ratio/text
+
+import ./algebra/factors { common_factor, square_free_part }
+import ./algebra/fraction { lowest_terms }
+import ./algebra/int_polynomial { IntPolynomial }
+import ./algebra/integers { is_one }
+import ./algebra/polynomial { divisor_of, from_whole, whole_of }
 
 pub type Fraction = fraction.Fraction
 pub type Polynomial = polynomial.Polynomial
 pub type DivisionByZero = fraction.DivisionByZero
 pub type NotANumber = fraction.NotANumber
+
+// A ratio is `top / bottom`, except at the roots of `excluded`, which are its holes.
+//
+// Each ratio has one form, so `==` is true of two that have the same values and the same holes.
+// `top` and `bottom` share no factor, not even a number, and `bottom` leads with a positive
+// coefficient. `excluded` is primitive and square-free, and shares no root with `bottom`.
+pub type Ratio { top: IntPolynomial, bottom: IntPolynomial, excluded: IntPolynomial }
+  where not bottom.is_zero() and not excluded.is_zero()
+
+pub Ratio is Equal
+
+// Returns `top / bottom`, undefined at every root of `bottom` and of `excluded`. Every operation
+// that can cancel a factor goes through here.
+fn cancel(top: IntPolynomial, bottom: IntPolynomial, excluded: IntPolynomial) -> Ratio {
+  require not bottom.is_zero(), not excluded.is_zero()
+
+  common = common_factor(bottom, top)
+  number = common.right.common_divisor(common.left.content()).mul_int(common.left.leading().sign())
+  reduced_bottom = common.left.unscale(number)
+
+  // A root that's still in the denominator is a pole, however often it was canceled.
+  undefined = square_free_part(excluded.mul(common.factor))
+  holes = common_factor(undefined, reduced_bottom).left
+  Ratio { top: common.right.unscale(number), bottom: reduced_bottom, excluded: holes }
+}
+
+pub fn Ratio.new(numerator: Polynomial, denominator: Polynomial) -> Ratio fails DivisionByZero {
+  if denominator.is_zero() { fail DivisionByZero {} }
+  top = whole_of(numerator).scale(divisor_of(denominator))
+  bottom = whole_of(denominator).scale(divisor_of(numerator))
+  cancel(top, bottom, IntPolynomial.one())
+}
+
+// The highest power comes first, so [1] and [1, 0, 4] make 1/(x^2 + 4).
+pub fn Ratio.from_ints(numerator: [Int], denominator: [Int]) -> Ratio fails DivisionByZero {
+  Ratio.new(Polynomial.from_ints(numerator), Polynomial.from_ints(denominator))
+}
+
+pub fn Ratio.from_polynomial(value: Polynomial) -> Ratio {
+  cancel(whole_of(value), IntPolynomial.constant(divisor_of(value)), IntPolynomial.one())
+}
+
+pub fn Ratio.constant(value: Fraction) -> Ratio { Ratio.from_polynomial(Polynomial.new([value])) }
+
+pub fn Ratio.from_int(value: Int) -> Ratio { Ratio.constant(Fraction.from_int(value)) }
+
+// Returns x.
+pub fn Ratio.variable() -> Ratio { Ratio.from_polynomial(Polynomial.from_ints([1, 0])) }
+
+// Returns the numerator after canceling. Its coefficients are whole numbers.
+pub fn Ratio.numerator(self) -> Polynomial { from_whole(@top) }
+
+// Returns the denominator after canceling, whose roots are the poles. Its coefficients are whole
+// numbers, and the leading one is positive.
+pub fn Ratio.denominator(self) -> Polynomial { from_whole(@bottom) }
+
+// Returns the polynomial that has each hole as a root, once, and no other root. That covers
+// irrational and complex holes too. If there are none, it's 1.
+pub fn Ratio.holes(self) -> Polynomial { from_whole(@excluded) }
+
+pub fn Ratio.has_holes(self) -> Bool { not @excluded.is_constant() }
+
+// Returns the same ratio with each hole filled by its limit.
+pub fn Ratio.without_holes(self) -> Ratio { Ratio { ..self, excluded: IntPolynomial.one() } }
+
+// A hole holds the value that would fill it, and a pole holds its order.
+pub type Evaluation = value(Fraction) | hole(Fraction) | pole(Size)
+
+pub fn Ratio.evaluate(self, point: Fraction) -> Evaluation {
+  below = @bottom.evaluate(point)
+  if below.is_zero() {
+    return :pole(factors.split_root(@bottom, point).multiplicity)
+  }
+
+  above = @top.evaluate(point)
+  value =
+    lowest_terms(above.numerator.mul(below.denominator), above.denominator.mul(below.numerator))
+  if @excluded.evaluate(point).is_zero() { :hole(value) } else { :value(value) }
+}

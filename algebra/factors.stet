@@ -1,5 +1,6 @@
 // Common and repeated factors of polynomials. Nothing here has to find a root.
 import big { Integer }
+import ./fraction { Fraction }
 import ./int_polynomial { IntPolynomial }
 import ./integers { gcd }
 
@@ -98,4 +99,21 @@ pub fn square_free_factors(polynomial: IntPolynomial) -> List<Repeated> {
   }
 
   factors
+}
+
+// A polynomial is `rest * (qx - p)^multiplicity`, where p/q isn't a root of `rest`.
+pub data RootSplit { rest: IntPolynomial, multiplicity: Size }
+
+pub fn split_root(polynomial: IntPolynomial, root: Fraction) -> RootSplit {
+  require not polynomial.is_zero()
+
+  // This is primitive, so by Gauss's lemma a quotient by it has whole coefficients.
+  linear = IntPolynomial.new([root.numerator.neg(), root.denominator])
+  var rest = polynomial, multiplicity = 0
+  while rest.checked_div(linear) is some(quotient) {
+    rest = quotient
+    multiplicity += 1
+  }
+
+  RootSplit { rest, multiplicity }
 }
