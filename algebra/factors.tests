@@ -60,7 +60,7 @@ test "square-free factors are grouped by multiplicity" {
     }
 
     if not factor.is_constant() { expected.push(Repeated { factor, multiplicity }) }
-    product = product.mul(factor.pow(u64(multiplicity)))
+    product = product.mul(factor.pow(multiplicity))
     radical = radical.mul(factor)
   }
 

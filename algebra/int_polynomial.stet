@@ -85,7 +85,7 @@ pub fn IntPolynomial.mul(self, other: IntPolynomial) -> IntPolynomial {
   IntPolynomial.new(product)
 }
 
-pub fn IntPolynomial.pow(self, exponent: u64) -> IntPolynomial {
+pub fn IntPolynomial.pow(self, exponent: Size) -> IntPolynomial {
   if exponent == 0 { return IntPolynomial.one() }
   root = @pow(exponent / 2)
   square = root.mul(root)
