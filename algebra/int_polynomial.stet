@@ -161,3 +161,21 @@ pub fn IntPolynomial.evaluate(self, point: Fraction) -> Fraction {
 
   lowest_terms(total, scale)
 }
+
+// Puts `top / bottom` in place of x, and multiplies by `bottom^degree` to clear the denominators.
+pub fn IntPolynomial.substitute(
+  self,
+  top: IntPolynomial,
+  bottom: IntPolynomial,
+  degree: Size,
+) -> IntPolynomial {
+  require @degree() <= degree
+
+  var total = IntPolynomial.constant(@coefficient(degree)), scale = IntPolynomial.one()
+  for power in reverse 0..degree {
+    scale = scale.mul(bottom)
+    total = total.mul(top).add_multiple(scale, @coefficient(power))
+  }
+
+  total
+}

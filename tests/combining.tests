@@ -28,3 +28,30 @@ test "powers" {
   expect "{ratio([1, -1], [2, 0]).pow(0)}" == "1, where x != 0"
   expect Ratio.from_int(0).pow(0) == Ratio.from_int(1)
 }
+
+test "substitution keeps the inner poles, and the points that are sent to an outer hole" {
+  inverse = ratio([1], [1, 0])
+  expect "{inverse.substitute(inverse)}" == "x, where x != 0"
+  expect "{ratio([1, -2], [1, -2]).substitute(ratio([1, 0, 0]))}" == "1, where x^2 - 2 != 0"
+  expect "{Ratio.from_int(0).substitute(inverse)}" == "0, where x != 0"
+  expect "{ratio([1], [1, 1]).substitute(ratio([2, -2], [1, 1]))}"
+    == "(x + 1)/(3x - 1), where x + 1 != 0"
+}
+
+test "a constant can't be put where there's a hole or a pole" {
+  outer = ratio([1, -1], [1, -1, 0])
+  expect outer.substitute(Ratio.from_int(each(0, 1))) fails DivisionByZero {}
+  expect outer.substitute(Ratio.from_int(2)) == ratio([1], [2])
+}
+
+test "closing a loop moves the poles, and leaves holes where they were" {
+  plant = ratio([1], [1, -1])
+  expect plant.feedback(Ratio.from_int(3)).text_in("s") == "1/(s + 2), where s - 1 != 0"
+  expect plant.feedback(Ratio.from_int(3), :positive).text_in("s") == "1/(s - 4), where s - 1 != 0"
+  expect plant.feedback(Ratio.from_int(0)) == plant
+}
+
+test "a loop that divides by zero everywhere is refused" {
+  expect ratio([1], [1, 0]).feedback(ratio([-1, 0])) fails DivisionByZero {}
+  expect ratio([1], [1, 0]).feedback(ratio([1, 0]), :positive) fails DivisionByZero {}
+}

@@ -9,8 +9,14 @@ type Exponent = Int where 0 <= it <= 2
 
 // `scale` times a product of (x - root), over another such product.
 type Operand { scale: Small, above: [Small?; 2], below: [Small?; 2] }
-type Operator = add | sub | mul | div
-type Step = on_right(Operator, Operand) | on_left(Operator, Operand) | power(Exponent)
+type Operator = add | sub | mul | div | negative_loop | positive_loop
+
+type Step =
+  | on_right(Operator, Operand)
+  | on_left(Operator, Operand)
+  | power(Exponent)
+  | inside(Operand)
+  | outside(Operand)
 
 fn Operand.ratio(self) -> Ratio {
   Ratio.from_int(@scale).mul(with_roots(@above)).div(with_roots(@below))
@@ -31,6 +37,8 @@ fn combine(left: Ratio, operator: Operator, right: Ratio) -> Ratio {
     :sub => left.sub(right)
     :mul => left.mul(right)
     :div => left.div(right)
+    :negative_loop => left.feedback(right)
+    :positive_loop => left.feedback(right, :positive)
   }
 }
 
@@ -41,6 +49,8 @@ fn build(start: Operand, steps: [Step]) -> Ratio {
       :on_right(operator, operand) => combine(total, operator, operand.ratio())
       :on_left(operator, operand) => combine(operand.ratio(), operator, total)
       :power(exponent) => total.pow(exponent)
+      :inside(operand) => total.substitute(operand.ratio())
+      :outside(operand) => operand.ratio().substitute(total)
     }
   }
 
@@ -70,6 +80,8 @@ fn calculate(left: Fraction, operator: Operator, right: Fraction) -> Fraction? {
     :sub => left.sub(right)
     :mul => left.mul(right)
     :div => quotient(left, right)
+    :negative_loop => quotient(left, fraction(1).add(left.mul(right)))
+    :positive_loop => quotient(left, fraction(1).sub(left.mul(right)))
   }
 }
 
@@ -81,6 +93,8 @@ fn model_at(start: Operand, steps: [Step], x: Fraction) -> Fraction? {
       calculate(try model_at(start, earlier, x), operator, try operand.at(x))
     :on_left(operator, operand) =>
       calculate(try operand.at(x), operator, try model_at(start, earlier, x))
+    :inside(operand) => model_at(start, earlier, try operand.at(x))
+    :outside(operand) => operand.at(try model_at(start, earlier, x))
     :power(exponent) => {
       base = try model_at(start, earlier, x)
       [fraction(1), base, base.mul(base)][exponent]
