@@ -5,7 +5,7 @@
 
 pub module
 
-part ratio/combining, ratio/text
+part ratio/combining, ratio/limits, ratio/text
 
 import ./algebra/factors { common_factor, square_free_part }
 import ./algebra/fraction { lowest_terms }
