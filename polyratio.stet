@@ -12,6 +12,7 @@ import ./algebra/fraction { lowest_terms }
 import ./algebra/int_polynomial { IntPolynomial }
 import ./algebra/integers { is_one }
 import ./algebra/polynomial { divisor_of, from_whole, whole_of }
+import ./algebra/routh
 
 pub type Fraction = fraction.Fraction
 pub type Polynomial = polynomial.Polynomial
@@ -96,3 +97,7 @@ pub fn Ratio.evaluate(self, point: Fraction) -> Evaluation {
     lowest_terms(above.numerator.mul(below.denominator), above.denominator.mul(below.numerator))
   if @excluded.evaluate(point).is_zero() { :hole(value) } else { :value(value) }
 }
+
+// Returns true if every pole has a negative real part, so a pole on the imaginary axis isn't
+// stable. A factor that was canceled isn't a pole. To test those too, call `holes().is_stable()`.
+pub fn Ratio.is_stable(self) -> Bool { routh.is_stable(@bottom) }

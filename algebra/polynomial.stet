@@ -3,6 +3,7 @@ import big { Integer }
 import ./fraction { DivisionByZero, Fraction, lowest_terms }
 import ./int_polynomial { IntPolynomial }
 import ./integers { exact_quotient, gcd, is_one }
+import ./routh
 
 // The polynomial is `whole / divisor`, with the least positive divisor that makes `whole` whole. So
 // `==` compares values.
@@ -63,6 +64,9 @@ pub fn Polynomial.evaluate(self, point: Fraction) -> Fraction {
   value = @whole.evaluate(point)
   lowest_terms(value.numerator, value.denominator.mul(@divisor))
 }
+
+// Returns true if every root has a negative real part. That's so of any constant but zero.
+pub fn Polynomial.is_stable(self) -> Bool { routh.is_stable(@whole) }
 
 pub fn Polynomial.neg(self) -> Polynomial { Polynomial { whole: @whole.neg(), divisor: @divisor } }
 
