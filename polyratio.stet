@@ -5,13 +5,13 @@
 
 pub module
 
-part ratio/combining, ratio/limits, ratio/text
+part ratio/combining, ratio/limits, ratio/partial_fractions, ratio/text
 
 import ./algebra/factors { common_factor, square_free_part }
 import ./algebra/fraction { lowest_terms }
 import ./algebra/int_polynomial { IntPolynomial }
 import ./algebra/integers { is_one }
-import ./algebra/polynomial { divisor_of, from_whole, whole_of }
+import ./algebra/polynomial { divide, divisor_of, from_whole, whole_of }
 import ./algebra/routh
 
 pub type Fraction = fraction.Fraction

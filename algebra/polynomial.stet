@@ -109,16 +109,22 @@ pub fn Polynomial.text_in(self, variable: Str) -> Text {
     coefficient = @coefficient(power)
     if coefficient.is_zero() { continue }
     is_negative = coefficient.sign() < 0
-    if power < @degree() {
-      text.add(if is_negative { " - " } else { " + " })
-    } else if is_negative {
-      text.add("-")
-    }
-
-    text.add(term_text(if is_negative { coefficient.neg() } else { coefficient }, variable, power))
+    magnitude = if is_negative { coefficient.neg() } else { coefficient }
+    add_term(edit text, is_negative, term_text(magnitude, variable, power))
   }
 
   text
+}
+
+// Adds a term to the text of a sum, which may be empty so far.
+pub fn add_term(edit sum: Text, is_negative: Bool, magnitude: Str) {
+  if not sum.is_empty() {
+    sum.add(if is_negative { " - " } else { " + " })
+  } else if is_negative {
+    sum.add("-")
+  }
+
+  sum.add(magnitude)
 }
 
 fn term_text(magnitude: Fraction, variable: Str, power: Size) -> Text {

@@ -35,3 +35,36 @@ pub Evaluation is Shown {
     }
   }
 }
+
+// Writes the term with whole coefficients, as in "3/(2(x - 1)^2)".
+pub fn Term.text_in(self, variable: Str) -> Text {
+  above = grouped(whole_of(@numerator), variable)
+  exponent = if @power == 1 { "" } else { "^{@power}" }
+  below = grouped(whole_of(@factor), variable) + exponent
+  divisor = divisor_of(@numerator)
+  if is_one(divisor) { "{above}/{below}" } else { "{above}/({divisor}{below})" }
+}
+
+pub Term is Shown {
+  fn text(self) -> Text { @text_in("x") }
+}
+
+pub fn PartialFractions.text_in(self, variable: Str) -> Text {
+  var text = if @polynomial.is_zero() and not @terms.is_empty() {
+    ""
+  } else {
+    @polynomial.text_in(variable)
+  }
+
+  for term in @terms {
+    is_negative = whole_of(term.numerator).leading().sign() < 0
+    magnitude = if is_negative { Term { ..term, numerator: term.numerator.neg() } } else { term }
+    polynomial.add_term(edit text, is_negative, magnitude.text_in(variable))
+  }
+
+  text + holes_text(@holes, variable)
+}
+
+pub PartialFractions is Shown {
+  fn text(self) -> Text { @text_in("x") }
+}
