@@ -22,7 +22,7 @@ pub fn common_factor(a: IntPolynomial, b: IntPolynomial) -> Common {
   }
 
   if a.is_constant() or b.is_constant() {
-    return Common { factor: IntPolynomial.one(), left: a, right: b }
+    return Common { factor: IntPolynomial.one(), left: copy a, right: copy b }
   }
 
   (primitive_a, primitive_b) = (a.primitive(), b.primitive())

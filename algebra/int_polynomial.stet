@@ -52,12 +52,13 @@ fn add_multiple(edit total: List<Integer>, terms: [Integer], factor: Integer, sh
 
 // Returns this polynomial plus `factor * x^shift * other`.
 pub fn IntPolynomial.add_multiple(
-  self,
+  take self,
   other: IntPolynomial,
   factor: Integer,
   shift: Size = 0,
 ) -> IntPolynomial {
-  var total = @coefficients + zeros(max(0, shift + other.coefficients.size - @coefficients.size))
+  var total = take @coefficients
+  total.grow_to(shift + other.coefficients.size, Integer.from_int(0))
   add_multiple(edit total, other.coefficients, factor, shift)
   IntPolynomial.new(total)
 }
@@ -86,10 +87,14 @@ pub fn IntPolynomial.mul(self, other: IntPolynomial) -> IntPolynomial {
 }
 
 pub fn IntPolynomial.pow(self, exponent: Size) -> IntPolynomial {
-  if exponent == 0 { return IntPolynomial.one() }
-  root = @pow(exponent / 2)
-  square = root.mul(root)
-  if exponent % 2 == 0 { square } else { square.mul(self) }
+  var total = IntPolynomial.one(), square = self, left = exponent
+  while left > 0 {
+    if left % 2 == 1 { total = total.mul(square) }
+    left /= 2
+    if left > 0 { square = square.mul(square) }
+  }
+
+  total
 }
 
 pub fn IntPolynomial.derivative(self) -> IntPolynomial {

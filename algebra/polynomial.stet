@@ -94,6 +94,11 @@ pub fn Polynomial.div_rem(self, other: Polynomial) -> (Polynomial, Polynomial)
 pub fn divide(dividend: Polynomial, by: Polynomial) -> (Polynomial, Polynomial) {
   require not by.is_zero()
 
+  if by.degree() == 0 {
+    quotient = over(dividend.whole.scale(by.divisor), dividend.divisor.mul(by.whole.leading()))
+    return (quotient, from_whole(IntPolynomial.zero()))
+  }
+
   // Each step divides by the leading coefficient once, so this scale keeps them all whole.
   scale = by.whole.leading().pow(max(0, dividend.degree() - by.degree() + 1))
   division = dividend.whole.scale(scale).div_rem(by.whole)
