@@ -13,11 +13,15 @@ import ./algebra/int_polynomial { IntPolynomial }
 import ./algebra/integers { is_one }
 import ./algebra/polynomial { divide, divisor_of, from_whole, whole_of }
 import ./algebra/routh
+import ./algebra/rational
 
 pub type Fraction = fraction.Fraction
 pub type Polynomial = polynomial.Polynomial
 pub type DivisionByZero = fraction.DivisionByZero
 pub type NotANumber = fraction.NotANumber
+
+// Only for proofs.
+pub type Rational = rational.Rational
 
 // A ratio is `top / bottom`, except at the roots of `excluded`, which are its holes.
 //

@@ -2,11 +2,17 @@
 import big { Integer, Nat }
 import system
 import ./integers { exact_quotient, gcd, is_one }
+import ./rational { Rational }
 
 // A fraction is in lowest terms with a positive denominator, so `==` compares values.
 pub type Fraction { pub readonly numerator: Integer, pub readonly denominator: Integer }
+  claim @denominator.value() > 0
 
 pub Fraction is Equal
+
+pub spec fn Fraction.value(self) -> Rational {
+  Rational { top: @numerator.value(), bottom: @denominator.value() }
+}
 
 pub data DivisionByZero {}
 
@@ -21,6 +27,11 @@ pub NotANumber is Shown {
 }
 
 pub fn Fraction.new(numerator: Integer, denominator: Integer) -> Fraction fails DivisionByZero {
+  claim fails == (denominator.value() == 0)
+  claim if succeeds {
+    result.value().equals(Rational { top: numerator.value(), bottom: denominator.value() })
+  }
+
   if denominator.is_zero() { fail DivisionByZero {} }
   lowest_terms(numerator, denominator)
 }
@@ -36,6 +47,7 @@ pub fn Fraction.from_ints(numerator: Int, denominator: Int) -> Fraction fails Di
 // The same as `Fraction.new`, for a denominator that's known not to be zero.
 pub fn lowest_terms(numerator: Integer, denominator: Integer) -> Fraction {
   require not denominator.is_zero()
+  claim result.value().equals(Rational { top: numerator.value(), bottom: denominator.value() })
 
   common = gcd(numerator, denominator).mul_int(denominator.sign())
   Fraction {
@@ -74,21 +86,34 @@ pub fn Fraction.is_zero(self) -> Bool { @numerator.is_zero() }
 pub fn Fraction.sign(self) -> Int { @numerator.sign() }
 
 pub fn Fraction.neg(self) -> Fraction {
+  claim result.value() == @value().negated()
+
   Fraction { numerator: @numerator.neg(), denominator: @denominator }
 }
 
 pub fn Fraction.add(self, other: Fraction) -> Fraction {
+  claim result.value().equals(@value().plus(other.value()))
+
   numerator = @numerator.mul(other.denominator).add(other.numerator.mul(@denominator))
   lowest_terms(numerator, @denominator.mul(other.denominator))
 }
 
-pub fn Fraction.sub(self, other: Fraction) -> Fraction { @add(other.neg()) }
+pub fn Fraction.sub(self, other: Fraction) -> Fraction {
+  claim result.value().equals(@value().minus(other.value()))
+
+  @add(other.neg())
+}
 
 pub fn Fraction.mul(self, other: Fraction) -> Fraction {
+  claim result.value().equals(@value().times(other.value()))
+
   lowest_terms(@numerator.mul(other.numerator), @denominator.mul(other.denominator))
 }
 
 pub fn Fraction.div(self, other: Fraction) -> Fraction fails DivisionByZero {
+  claim fails == (other.numerator.value() == 0)
+  claim if succeeds { result.value().equals(@value().over(other.value())) }
+
   Fraction.new(@numerator.mul(other.denominator), @denominator.mul(other.numerator))
 }
 

@@ -52,12 +52,12 @@ fn add_multiple(edit total: List<Integer>, terms: [Integer], factor: Integer, sh
 
 // Returns this polynomial plus `factor * x^shift * other`.
 pub fn IntPolynomial.add_multiple(
-  take self,
+  self,
   other: IntPolynomial,
   factor: Integer,
   shift: Size = 0,
 ) -> IntPolynomial {
-  var total = take @coefficients
+  var total = copy @coefficients
   total.grow_to(shift + other.coefficients.size, Integer.from_int(0))
   add_multiple(edit total, other.coefficients, factor, shift)
   IntPolynomial.new(total)

@@ -1,12 +1,22 @@
 // Small helpers for big integers.
 import big { Integer }
 
-pub fn gcd(a: Integer, b: Integer) -> Integer { a.magnitude.gcd(b.magnitude).to_integer() }
+pub fn gcd(a: Integer, b: Integer) -> Integer {
+  claim result.value() >= 0
 
-pub fn is_one(n: Integer) -> Bool { n.to_int() == 1 }
+  a.magnitude.gcd(b.magnitude).to_integer()
+}
+
+pub fn is_one(n: Integer) -> Bool {
+  claim result == (n.value() == 1)
+
+  n.to_int() == 1
+}
 
 // Divides by a number that the caller knows to be a factor.
 pub fn exact_quotient(dividend: Integer, divisor: Integer) -> Integer {
+  claim divisor.value() != 0 and result.value() * divisor.value() == dividend.value()
+
   division = dividend.div_rem_truncated(divisor) else panic("a factor is never zero")
   if not division.remainder.is_zero() { panic("a factor leaves no remainder") }
   division.quotient
