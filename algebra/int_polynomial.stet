@@ -3,18 +3,45 @@
 import big { Integer }
 import ./fraction { Fraction, lowest_terms }
 import ./integers { exact_quotient, gcd, is_one }
+import ./sums { term, value_at }
 
 // The coefficient of x^i is at index i. The last isn't 0, so `==` compares values.
 pub type IntPolynomial { pub readonly coefficients: List<Integer> }
+  claim @coefficients.is_empty() or @term(@coefficients.size - 1) != 0
 
 pub IntPolynomial is Equal
 
+pub spec fn IntPolynomial.term(self, power: Int) -> Int { term(@coefficients, power) }
+
+// Claims compare values at every Int. That's more points than any polynomial has terms, so two
+// polynomials that agree there are the same.
+pub spec fn IntPolynomial.at(self, x: Int) -> Int { value_at(@coefficients, x) }
+
 pub fn IntPolynomial.new(take coefficients: List<Integer>) -> IntPolynomial {
-  while coefficients.last() is some(last) and last.is_zero() { _ = coefficients.pop() }
+  claim every power: Int { result.term(power) == term(old coefficients, power) }
+  claim every x: Int { result.at(x) == value_at(old coefficients, x) }
+
+  while coefficients.last() is some(last) and last.is_zero() {
+    invariant coefficients.size <= (old coefficients).size
+    invariant every power: Int { term(coefficients, power) == term(old coefficients, power) }
+
+    _ = coefficients.pop()
+  }
+
+  prove every x: Int { value_at(coefficients, x) == value_at(old coefficients, x) } by {
+    sums.scaled_values(old coefficients, coefficients, 1, x)
+  }
+
   IntPolynomial { coefficients }
 }
 
-pub fn IntPolynomial.constant(take value: Integer) -> IntPolynomial { IntPolynomial.new([value]) }
+pub fn IntPolynomial.constant(take value: Integer) -> IntPolynomial {
+  claim every x: Int { result.at(x) == (old value).value() } by {
+    sums.constant_value([old value], x)
+  }
+
+  IntPolynomial.new([value])
+}
 
 pub fn IntPolynomial.zero() -> IntPolynomial { IntPolynomial { coefficients: [] } }
 
@@ -28,6 +55,8 @@ pub fn IntPolynomial.is_constant(self) -> Bool { @coefficients.size <= 1 }
 pub fn IntPolynomial.degree(self) -> Int { @coefficients.size - 1 }
 
 pub fn IntPolynomial.coefficient(self, power: Size) -> Integer {
+  claim result.value() == @term(power)
+
   if power < @coefficients.size { @coefficients[power] } else { Integer.from_int(0) }
 }
 
@@ -36,16 +65,39 @@ pub fn IntPolynomial.leading(self) -> Integer {
   if @is_zero() { Integer.from_int(0) } else { @coefficients[@degree()] }
 }
 
-fn zeros(count: Size) -> List<Integer> { List.filled(count, Integer.from_int(0)) }
+fn zeros(count: Size) -> List<Integer> {
+  claim result.size == count and every power: Int { term(result, power) == 0 }
+  claim every x: Int { value_at(result, x) == 0 } by { sums.zeros_add_nothing(result, x, 0, count) }
+
+  List.filled(count, Integer.from_int(0))
+}
 
 // Adds `factor * x^shift * terms` to `total`.
 fn add_multiple(edit total: List<Integer>, terms: [Integer], factor: Integer, shift: Size) {
   require shift + terms.size <= total.size
+  claim total.size == (old total).size
+  claim every i in 0..total.size {
+    term(total, i) == term(old total, i) + factor.value() * term(terms, i - shift)
+  }
+
+  claim every x: Int {
+    value_at(total, x)
+      == value_at(old total, x) + factor.value() * x.power(shift) * value_at(terms, x)
+  } by {
+    sums.added_values(total, old total, terms, factor.value(), shift, x)
+  }
 
   if factor.is_zero() { return }
-  for power, term in terms {
-    if not term.is_zero() {
-      total[shift + power] = total[shift + power].add(term.mul(factor))
+  for power, coefficient in terms {
+    invariant total.size == (old total).size
+    invariant every i in 0..total.size {
+      term(total, i)
+        == term(old total, i)
+          + if i < shift + power { factor.value() * term(terms, i - shift) } else { 0 }
+    }
+
+    if not coefficient.is_zero() {
+      total[shift + power] = total[shift + power].add(coefficient.mul(factor))
     }
   }
 }
@@ -57,29 +109,61 @@ pub fn IntPolynomial.add_multiple(
   factor: Integer,
   shift: Size = 0,
 ) -> IntPolynomial {
+  claim every i: Int {
+    result.term(i) == @term(i) + factor.value() * other.term(i - shift)
+  }
+
+  claim every x: Int {
+    result.at(x) == @at(x) + factor.value() * x.power(shift) * other.at(x)
+  }
+
   var total = copy @coefficients
   total.grow_to(shift + other.coefficients.size, Integer.from_int(0))
+  prove every x: Int { value_at(total, x) == @at(x) } by {
+    sums.scaled_values(@coefficients, total, 1, x)
+  }
+
   add_multiple(edit total, other.coefficients, factor, shift)
   IntPolynomial.new(total)
 }
 
 pub fn IntPolynomial.add(self, other: IntPolynomial) -> IntPolynomial {
+  claim every x: Int { result.at(x) == @at(x) + other.at(x) }
+
   @add_multiple(other, Integer.from_int(1))
 }
 
 pub fn IntPolynomial.sub(self, other: IntPolynomial) -> IntPolynomial {
+  claim every x: Int { result.at(x) == @at(x) - other.at(x) }
+
   @add_multiple(other, Integer.from_int(-1))
 }
 
 pub fn IntPolynomial.scale(self, factor: Integer) -> IntPolynomial {
+  claim every power: Int { result.term(power) == factor.value() * @term(power) }
+  claim every x: Int { result.at(x) == factor.value() * @at(x) } by {
+    sums.scaled_values(@coefficients, result.coefficients, factor.value(), x)
+  }
+
   IntPolynomial.new(@coefficients.map(coefficient => coefficient.mul(factor)))
 }
 
-pub fn IntPolynomial.neg(self) -> IntPolynomial { @scale(Integer.from_int(-1)) }
+pub fn IntPolynomial.neg(self) -> IntPolynomial {
+  claim every x: Int { result.at(x) == -@at(x) }
+
+  @scale(Integer.from_int(-1))
+}
 
 pub fn IntPolynomial.mul(self, other: IntPolynomial) -> IntPolynomial {
+  claim every x: Int { result.at(x) == @at(x) * other.at(x) }
+
   var product = zeros(@coefficients.size + other.coefficients.size)
   for power, coefficient in @coefficients {
+    invariant product.size == @coefficients.size + other.coefficients.size
+    invariant every x: Int {
+      value_at(product, x) == sums.partial_sum(@coefficients, x, power) * other.at(x)
+    }
+
     add_multiple(edit product, other.coefficients, coefficient, power)
   }
 
@@ -87,8 +171,22 @@ pub fn IntPolynomial.mul(self, other: IntPolynomial) -> IntPolynomial {
 }
 
 pub fn IntPolynomial.pow(self, exponent: Size) -> IntPolynomial {
+  claim every x: Int { result.at(x) == @at(x).power(exponent) }
+
   var total = IntPolynomial.one(), square = self, left = exponent
   while left > 0 {
+    invariant every x: Int {
+      total.at(x) * square.at(x).power(left) == @at(x).power(exponent)
+    }
+
+    prove every x: Int {
+      square.at(x).power(left)
+        == (square.at(x) * square.at(x)).power(left / 2)
+          * if left % 2 == 1 { square.at(x) } else { 1 }
+    } by {
+      sums.power_by_squaring(square.at(x), left)
+    }
+
     if left % 2 == 1 { total = total.mul(square) }
     left /= 2
     if left > 0 { square = square.mul(square) }
@@ -120,6 +218,11 @@ pub fn IntPolynomial.content(self) -> Integer {
 
 // Divides by a number that the caller knows to be a factor of every coefficient.
 pub fn IntPolynomial.unscale(self, factor: Integer) -> IntPolynomial {
+  claim every power: Int { factor.value() * result.term(power) == @term(power) }
+  claim every x: Int { factor.value() * result.at(x) == @at(x) } by {
+    sums.scaled_values(result.coefficients, @coefficients, factor.value(), x)
+  }
+
   if is_one(factor) { return self }
   IntPolynomial.new(@coefficients.map(coefficient => exact_quotient(coefficient, factor)))
 }
@@ -133,16 +236,32 @@ pub data Division { quotient: IntPolynomial, remainder: IntPolynomial }
 // If it doesn't stop early, the remainder has a lower degree than the divisor.
 pub fn IntPolynomial.div_rem(self, divisor: IntPolynomial) -> Division {
   require not divisor.is_zero()
+  claim every x: Int {
+    result.quotient.at(x) * divisor.at(x) + result.remainder.at(x) == @at(x)
+  }
 
   leading = divisor.leading()
   var remainder = copy @coefficients
   var quotient = zeros(max(0, @degree() - divisor.degree() + 1))
   for power in reverse 0..quotient.size {
+    invariant remainder.size == @coefficients.size
+    invariant every i in 0..power { term(quotient, i) == 0 }
+    invariant every x: Int {
+      value_at(quotient, x) * divisor.at(x) + value_at(remainder, x) == @at(x)
+    }
+
     step = remainder[power + divisor.degree()].div_rem_truncated(leading)
       else panic("a leading coefficient is never zero")
     if not step.remainder.is_zero() { break }
     add_multiple(edit remainder, divisor.coefficients, step.quotient.neg(), power)
+    spec before = quotient
     quotient[power] = step.quotient
+    prove every x: Int {
+      value_at(quotient, x) == value_at(before, x) + quotient[power].value() * x.power(power)
+    } by {
+      sums.added_values(quotient, before, [quotient[power]], 1, power, x)
+      sums.constant_value([quotient[power]], x)
+    }
   }
 
   Division { quotient: IntPolynomial.new(quotient), remainder: IntPolynomial.new(remainder) }
@@ -151,6 +270,9 @@ pub fn IntPolynomial.div_rem(self, divisor: IntPolynomial) -> Division {
 // Returns the quotient, or none unless it's a polynomial with whole coefficients.
 pub fn IntPolynomial.checked_div(self, divisor: IntPolynomial) -> IntPolynomial? {
   require not divisor.is_zero()
+  claim if result is some(found) {
+    every x: Int { found.at(x) * divisor.at(x) == @at(x) }
+  }
 
   Division { quotient, remainder } = @div_rem(divisor)
   if remainder.is_zero() { quotient } else { none }
