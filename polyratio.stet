@@ -13,7 +13,7 @@ import ./algebra/int_polynomial { IntPolynomial }
 import ./algebra/integers { is_one }
 import ./algebra/polynomial { divide, divisor_of, from_whole, whole_of }
 import ./algebra/routh
-import ./algebra/rational
+import ./algebra/rational { whole_number }
 
 pub type Fraction = fraction.Fraction
 pub type Polynomial = polynomial.Polynomial
@@ -33,10 +33,23 @@ pub type Ratio { top: IntPolynomial, bottom: IntPolynomial, excluded: IntPolynom
 
 pub Ratio is Equal
 
+// The value at x, for claims. It isn't defined at a hole or a pole.
+pub spec fn Ratio.at(self, x: Int) -> Rational { quotient_at(@top, @bottom, @excluded, x) }
+
+spec fn quotient_at(
+  top: IntPolynomial,
+  bottom: IntPolynomial,
+  excluded: IntPolynomial,
+  x: Int,
+) -> Rational {
+  Rational { top: top.at(x), bottom: if excluded.at(x) == 0 { 0 } else { bottom.at(x) } }
+}
+
 // Returns `top / bottom`, undefined at every root of `bottom` and of `excluded`. Every operation
 // that can cancel a factor goes through here.
 fn cancel(top: IntPolynomial, bottom: IntPolynomial, excluded: IntPolynomial) -> Ratio {
   require not bottom.is_zero(), not excluded.is_zero()
+  claim every x: Int { result.at(x).follows(quotient_at(top, bottom, excluded, x)) }
 
   common = common_factor(bottom, top)
   number = common.right.common_divisor(common.left.content()).mul_int(common.left.leading().sign())
@@ -45,10 +58,35 @@ fn cancel(top: IntPolynomial, bottom: IntPolynomial, excluded: IntPolynomial) ->
   // A root that's still in the denominator is a pole, however often it was canceled.
   undefined = square_free_part(excluded.mul(common.factor))
   holes = common_factor(undefined, reduced_bottom).left
-  Ratio { top: common.right.unscale(number), bottom: reduced_bottom, excluded: holes }
+  reduced_top = common.right.unscale(number)
+
+  prove every x: Int {
+    if holes.at(x) == 0 { undefined.at(x) == 0 }
+  }
+
+  prove every x: Int {
+    if holes.at(x) == 0 { excluded.at(x) == 0 or bottom.at(x) == 0 }
+  }
+
+  prove every x: Int {
+    if reduced_bottom.at(x) == 0 { bottom.at(x) == 0 }
+  }
+
+  prove every x: Int {
+    reduced_top.at(x) * bottom.at(x) == top.at(x) * reduced_bottom.at(x)
+  }
+
+  Ratio { top: reduced_top, bottom: reduced_bottom, excluded: holes }
 }
 
 pub fn Ratio.new(numerator: Polynomial, denominator: Polynomial) -> Ratio fails DivisionByZero {
+  claim fails == denominator.is_zero()
+  claim if succeeds {
+    every x: Int {
+      result.at(x).follows(numerator.at(x).over(denominator.at(x)))
+    }
+  }
+
   if denominator.is_zero() { fail DivisionByZero {} }
   top = whole_of(numerator).scale(divisor_of(denominator))
   bottom = whole_of(denominator).scale(divisor_of(numerator))

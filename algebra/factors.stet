@@ -16,6 +16,8 @@ pub data Common { factor: IntPolynomial, left: IntPolynomial, right: IntPolynomi
 // resultant, so a large enough point always succeeds.
 pub fn common_factor(a: IntPolynomial, b: IntPolynomial) -> Common {
   require not a.is_zero()
+  claim every x: Int { result.factor.at(x) * result.left.at(x) == a.at(x) }
+  claim every x: Int { result.factor.at(x) * result.right.at(x) == b.at(x) }
 
   if b.is_zero() {
     return Common { factor: a.primitive(), left: IntPolynomial.constant(a.content()), right: b }
@@ -75,6 +77,9 @@ fn unpack(value: Integer, bits: Size) -> IntPolynomial {
 // Returns the primitive polynomial that has the same roots, once each.
 pub fn square_free_part(polynomial: IntPolynomial) -> IntPolynomial {
   require not polynomial.is_zero()
+  claim every x: Int {
+    if result.at(x) == 0 { polynomial.at(x) == 0 }
+  }
 
   common_factor(polynomial, polynomial.derivative()).left.primitive()
 }

@@ -202,6 +202,8 @@ pub fn IntPolynomial.derivative(self) -> IntPolynomial {
 
 // Returns the gcd of `number` and all the coefficients.
 pub fn IntPolynomial.common_divisor(self, number: Integer) -> Integer {
+  claim result.value() >= 0
+
   var common = number.abs()
   for coefficient in @coefficients {
     if is_one(common) { break }

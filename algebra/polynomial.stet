@@ -3,13 +3,20 @@ import big { Integer }
 import ./fraction { DivisionByZero, Fraction, lowest_terms }
 import ./int_polynomial { IntPolynomial }
 import ./integers { exact_quotient, gcd, is_one }
+import ./rational { Rational }
 import ./routh
 
 // The polynomial is `whole / divisor`, with the least positive divisor that makes `whole` whole. So
 // `==` compares values.
 pub type Polynomial { whole: IntPolynomial, divisor: Integer }
+  claim @divisor.value() > 0
 
 pub Polynomial is Equal
+
+// The value at x, for claims.
+pub spec fn Polynomial.at(self, x: Int) -> Rational {
+  Rational { top: @whole.at(x), bottom: @divisor.value() }
+}
 
 // Returns `whole / divisor`.
 pub fn over(whole: IntPolynomial, divisor: Integer) -> Polynomial {

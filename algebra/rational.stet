@@ -23,5 +23,30 @@ pub spec fn Rational.times(self, other: Rational) -> Rational {
 }
 
 pub spec fn Rational.over(self, other: Rational) -> Rational {
-  Rational { top: @top * other.bottom, bottom: @bottom * other.top }
+  Rational {
+    top: @top * other.bottom,
+    bottom: if other.is_defined() { @bottom * other.top } else { 0 },
+  }
+}
+
+pub spec fn whole_number(n: Int) -> Rational { Rational { top: n, bottom: 1 } }
+
+// True if this is the number that the formula gives, or if the formula gives none.
+pub spec fn Rational.follows(self, formula: Rational) -> Bool {
+  if formula.is_defined() { @equals(formula) }
+}
+
+pub proof fn equals_is_transitive(a: Rational, b: Rational, c: Rational) {
+  require a.equals(b), b.equals(c)
+  claim a.equals(c)
+}
+
+pub proof fn follows_is_transitive(a: Rational, b: Rational, c: Rational) {
+  about a.follows(b), b.follows(c)
+
+  require a.follows(b), b.follows(c)
+
+  claim a.follows(c)
+
+  if c.is_defined() { equals_is_transitive(a, b, c) }
 }
