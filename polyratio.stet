@@ -12,8 +12,9 @@ import ./algebra/fraction { lowest_terms }
 import ./algebra/int_polynomial { IntPolynomial }
 import ./algebra/integers { is_one }
 import ./algebra/polynomial { divide, divisor_of, from_whole, whole_of }
-import ./algebra/routh
 import ./algebra/rational { whole_number }
+import ./algebra/routh
+import ./algebra/sums
 
 pub type Fraction = fraction.Fraction
 pub type Polynomial = polynomial.Polynomial
@@ -129,6 +130,12 @@ pub fn Ratio.without_holes(self) -> Ratio { Ratio { ..self, excluded: IntPolynom
 pub type Evaluation = value(Fraction) | hole(Fraction) | pole(Size)
 
 pub fn Ratio.evaluate(self, point: Fraction) -> Evaluation {
+  claim (result is :pole(_)) == @bottom.has_root(point)
+  claim (result is :hole(_)) == (@excluded.has_root(point) and not @bottom.has_root(point))
+  claim if result is :value(found) | :hole(found) {
+    found.value().equals(@top.at_fraction(point).over(@bottom.at_fraction(point)))
+  }
+
   below = @bottom.evaluate(point)
   if below.is_zero() {
     return :pole(factors.split_root(@bottom, point).multiplicity)
@@ -137,7 +144,34 @@ pub fn Ratio.evaluate(self, point: Fraction) -> Evaluation {
   above = @top.evaluate(point)
   value =
     lowest_terms(above.numerator.mul(below.denominator), above.denominator.mul(below.numerator))
+  proof rational.over_keeps_equality(
+    above.value(),
+    @top.at_fraction(point),
+    below.value(),
+    @bottom.at_fraction(point),
+  )
+  proof rational.equals_is_transitive(
+    value.value(),
+    above.value().over(below.value()),
+    @top.at_fraction(point).over(@bottom.at_fraction(point)),
+  )
   if @excluded.evaluate(point).is_zero() { :hole(value) } else { :value(value) }
+}
+
+// Ties what the claims on arithmetic say about `at` to what a caller sees.
+pub proof fn evaluate_agrees_with_at(ratio: Ratio, point: Fraction, x: Int) {
+  require point.value() == whole_number(x)
+  claim if ratio.evaluate(point) returns outcome {
+    if outcome is :value(found) {
+      found.value().equals(ratio.at(x))
+    } else {
+      not ratio.at(x).is_defined()
+    }
+  }
+
+  sums.horner_is_sum(ratio.top.coefficients, x, 0)
+  sums.horner_is_sum(ratio.bottom.coefficients, x, 0)
+  sums.horner_is_sum(ratio.excluded.coefficients, x, 0)
 }
 
 // Returns true if every pole has a negative real part, so a pole on the imaginary axis isn't

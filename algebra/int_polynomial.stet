@@ -3,6 +3,7 @@
 import big { Integer }
 import ./fraction { Fraction, lowest_terms }
 import ./integers { exact_quotient, gcd, is_one }
+import ./rational { Rational }
 import ./sums { term, value_at }
 
 // The coefficient of x^i is at index i. The last isn't 0, so `==` compares values.
@@ -16,6 +17,12 @@ pub spec fn IntPolynomial.term(self, power: Int) -> Int { term(@coefficients, po
 // Claims compare values at every Int. That's more points than any polynomial has terms, so two
 // polynomials that agree there are the same.
 pub spec fn IntPolynomial.at(self, x: Int) -> Int { value_at(@coefficients, x) }
+
+pub spec fn IntPolynomial.at_fraction(self, point: Fraction) -> Rational {
+  sums.horner(@coefficients, point.value(), 0)
+}
+
+pub spec fn IntPolynomial.has_root(self, point: Fraction) -> Bool { @at_fraction(point).top == 0 }
 
 pub fn IntPolynomial.new(take coefficients: List<Integer>) -> IntPolynomial {
   claim every power: Int { result.term(power) == term(old coefficients, power) }
@@ -281,9 +288,15 @@ pub fn IntPolynomial.checked_div(self, divisor: IntPolynomial) -> IntPolynomial?
 }
 
 pub fn IntPolynomial.evaluate(self, point: Fraction) -> Fraction {
+  claim result.value().equals(@at_fraction(point))
+  claim result.is_zero() == @has_root(point)
+
   // Horner's rule, in whole numbers: the value so far is `total / scale`.
   var total = Integer.from_int(0), scale = Integer.from_int(1)
-  for coefficient in reverse @coefficients {
+  for power, coefficient in reverse @coefficients {
+    invariant sums.horner(@coefficients, point.value(), power)
+      == Rational { top: total.value(), bottom: scale.value() }
+
     scale = scale.mul(point.denominator)
     total = total.mul(point.numerator).add(coefficient.mul(scale))
   }

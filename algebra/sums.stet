@@ -1,5 +1,6 @@
 // What a list of coefficients means, for claims. The lowest power comes first.
 import big { Integer }
+import ./rational { Rational, whole_number }
 
 // The coefficient of x^power, which is 0 outside the list.
 pub spec fn term(coefficients: [Integer], power: Int) -> Int {
@@ -111,4 +112,25 @@ pub proof fn power_by_squaring(base: Int, exponent: Int) {
 
   power_of_product(base, base, exponent / 2)
   power_of_sum(base, exponent / 2, exponent / 2)
+}
+
+// The value at a rational point, by Horner's rule, of the terms from x^from up, divided by x^from.
+pub spec fn horner(coefficients: [Integer], point: Rational, from: Int) -> Rational {
+  decreases coefficients.size - from
+  claim if point.is_defined() { result.is_defined() }
+
+  if from >= coefficients.size { return whole_number(0) }
+  horner(coefficients, point, from + 1).times(point).plus(whole_number(term(coefficients, from)))
+}
+
+// At a whole number, Horner's rule gives the sum of the terms.
+pub proof fn horner_is_sum(coefficients: [Integer], x: Int, from: Int) {
+  decreases coefficients.size - from
+  require 0 <= from <= coefficients.size
+  claim horner(coefficients, whole_number(x), from).bottom == 1
+  claim partial_sum(coefficients, x, from)
+      + x.power(from) * horner(coefficients, whole_number(x), from).top
+    == value_at(coefficients, x)
+
+  if from < coefficients.size { horner_is_sum(coefficients, x, from + 1) }
 }
