@@ -176,4 +176,8 @@ pub proof fn evaluate_agrees_with_at(ratio: Ratio, point: Fraction, x: Int) {
 
 // Returns true if every pole has a negative real part, so a pole on the imaginary axis isn't
 // stable. A factor that was canceled isn't a pole. To test those too, call `holes().is_stable()`.
-pub fn Ratio.is_stable(self) -> Bool { routh.is_stable(@bottom) }
+pub fn Ratio.is_stable(self) -> Bool {
+  claim if result { routh.has_no_unstable_root(@bottom) }
+
+  routh.is_stable(@bottom)
+}

@@ -237,7 +237,12 @@ pub fn IntPolynomial.unscale(self, factor: Integer) -> IntPolynomial {
 }
 
 // Returns the smallest multiple that has whole coefficients and a positive leading one.
-pub fn IntPolynomial.primitive(self) -> IntPolynomial { @unscale(@content()) }
+pub fn IntPolynomial.primitive(self) -> IntPolynomial {
+  claim every power: Int { @content().value() * result.term(power) == @term(power) }
+  claim if not @is_zero() { result.degree() == @degree() and result.term(@degree()) > 0 }
+
+  @unscale(@content())
+}
 
 pub data Division { quotient: IntPolynomial, remainder: IntPolynomial }
 

@@ -73,7 +73,11 @@ pub fn Polynomial.evaluate(self, point: Fraction) -> Fraction {
 }
 
 // Returns true if every root has a negative real part. That's so of any constant but zero.
-pub fn Polynomial.is_stable(self) -> Bool { routh.is_stable(@whole) }
+pub fn Polynomial.is_stable(self) -> Bool {
+  claim if result { routh.has_no_unstable_root(@whole) }
+
+  routh.is_stable(@whole)
+}
 
 pub fn Polynomial.neg(self) -> Polynomial { Polynomial { whole: @whole.neg(), divisor: @divisor } }
 

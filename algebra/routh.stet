@@ -1,4 +1,6 @@
 // Routh's test, in whole numbers.
+part routh_proof
+
 import big { Integer }
 import ./int_polynomial { IntPolynomial }
 
@@ -8,6 +10,8 @@ import ./int_polynomial { IntPolynomial }
 // the left exactly when each row leads with a positive number. So a zero there settles the
 // question, and needs none of the usual repairs, which only serve to count the other roots.
 pub fn is_stable(polynomial: IntPolynomial) -> Bool {
+  claim if result { has_no_unstable_root(polynomial) }
+
   if polynomial.is_zero() { return false }
   positive = polynomial.primitive()
   degree = positive.degree()
@@ -17,14 +21,47 @@ pub fn is_stable(polynomial: IntPolynomial) -> Bool {
   // A new row is a multiple of the number that led the row three above it, unless that's the top
   // row. Dividing by it keeps the numbers from doubling in length at each step.
   var divisor = Integer.from_int(1)
+  prove every point: UnstablePoint {
+    if is_root(polynomial, point) { rows_are_opposed(upper, lower, degree, point) }
+  } by {
+    first_rows_are_opposed(polynomial, upper, lower, polynomial.content().value(), point)
+  }
+
   for power in reverse 0..degree {
+    invariant is_row(upper, power) and is_row(lower, power - 1)
+    invariant upper.term(power) > 0 and divisor.value() > 0
+    invariant every point: UnstablePoint {
+      if is_root(polynomial, point) { rows_are_opposed(upper, lower, power, point) }
+    }
+
     pivot = lower.coefficient(power)
     if pivot.sign() <= 0 { return false }
     above = upper.coefficient(power + 1)
     next = upper.scale(pivot).add_multiple(lower, above.neg(), 1).unscale(divisor)
+    spec step = Step {
+      upper,
+      lower,
+      next,
+      pivot: pivot.value(),
+      above: above.value(),
+      divisor: divisor.value(),
+    }
+
+    prove every i in 0..=power + 1 { step.holds_for(i) }
+    prove is_row(next, power - 1)
+    prove every point: UnstablePoint {
+      if is_root(polynomial, point) { rows_are_opposed(lower, next, power, point) }
+    } by {
+      step_keeps_rows_opposed(step, power + 1, point)
+    }
+
     if power + 1 < degree { divisor = above }
     upper = lower
     lower = next
+  }
+
+  prove every point: UnstablePoint { not is_root(polynomial, point) } by {
+    last_rows_are_not_opposed(upper, lower, point)
   }
 
   true
@@ -32,6 +69,10 @@ pub fn is_stable(polynomial: IntPolynomial) -> Bool {
 
 // Keeps the even powers if `parity` is 0, and the odd ones if it's 1.
 fn every_other_term(polynomial: IntPolynomial, parity: Int) -> IntPolynomial {
+  claim every power: Int {
+    result.term(power) == if power % 2 == parity { polynomial.term(power) } else { 0 }
+  }
+
   IntPolynomial.new(List.filled_by(polynomial.coefficients.size, power => {
     if power % 2 == parity { polynomial.coefficients[power] } else { Integer.from_int(0) }
   }))
