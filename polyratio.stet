@@ -5,7 +5,11 @@
 
 pub module
 
-part ratio/combining, ratio/limits, ratio/partial_fractions, ratio/text
+part ratio/combining
+part ratio/limits
+part ratio/partial_fractions
+part ratio/partial_fractions_proof
+part ratio/text
 
 import ./algebra/factors { common_factor, square_free_part }
 import ./algebra/fraction { lowest_terms }
@@ -36,6 +40,11 @@ pub Ratio is Equal
 
 // The value at x, for claims. It isn't defined at a hole or a pole.
 pub spec fn Ratio.at(self, x: Int) -> Rational { quotient_at(@top, @bottom, @excluded, x) }
+
+// The same, with the holes filled.
+pub spec fn Ratio.filled_at(self, x: Int) -> Rational {
+  Rational { top: @top.at(x), bottom: @bottom.at(x) }
+}
 
 spec fn quotient_at(
   top: IntPolynomial,

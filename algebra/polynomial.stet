@@ -21,6 +21,9 @@ pub spec fn Polynomial.at(self, x: Int) -> Rational {
 // Returns `whole / divisor`.
 pub fn over(whole: IntPolynomial, divisor: Integer) -> Polynomial {
   require not divisor.is_zero()
+  claim every x: Int {
+    result.at(x).equals(Rational { top: whole.at(x), bottom: divisor.value() })
+  }
 
   common = whole.common_divisor(divisor).mul_int(divisor.sign())
   Polynomial { whole: whole.unscale(common), divisor: exact_quotient(divisor, common) }
@@ -79,18 +82,30 @@ pub fn Polynomial.is_stable(self) -> Bool {
   routh.is_stable(@whole)
 }
 
-pub fn Polynomial.neg(self) -> Polynomial { Polynomial { whole: @whole.neg(), divisor: @divisor } }
+pub fn Polynomial.neg(self) -> Polynomial {
+  claim every x: Int { result.at(x) == @at(x).negated() }
+
+  Polynomial { whole: @whole.neg(), divisor: @divisor }
+}
 
 pub fn Polynomial.add(self, other: Polynomial) -> Polynomial {
+  claim every x: Int { result.at(x).equals(@at(x).plus(other.at(x))) }
+
   common = gcd(@divisor, other.divisor)
   own_scale = exact_quotient(other.divisor, common)
   other_scale = exact_quotient(@divisor, common)
   over(@whole.scale(own_scale).add_multiple(other.whole, other_scale), @divisor.mul(own_scale))
 }
 
-pub fn Polynomial.sub(self, other: Polynomial) -> Polynomial { @add(other.neg()) }
+pub fn Polynomial.sub(self, other: Polynomial) -> Polynomial {
+  claim every x: Int { result.at(x).equals(@at(x).minus(other.at(x))) }
+
+  @add(other.neg())
+}
 
 pub fn Polynomial.mul(self, other: Polynomial) -> Polynomial {
+  claim every x: Int { result.at(x).equals(@at(x).times(other.at(x))) }
+
   over(@whole.mul(other.whole), @divisor.mul(other.divisor))
 }
 
@@ -104,17 +119,46 @@ pub fn Polynomial.div_rem(self, other: Polynomial) -> (Polynomial, Polynomial)
 // The same as `div_rem`, for a divisor that's known not to be zero.
 pub fn divide(dividend: Polynomial, by: Polynomial) -> (Polynomial, Polynomial) {
   require not by.is_zero()
-
-  if by.degree() == 0 {
-    quotient = over(dividend.whole.scale(by.divisor), dividend.divisor.mul(by.whole.leading()))
-    return (quotient, from_whole(IntPolynomial.zero()))
+  claim every x: Int {
+    result.0.at(x).times(by.at(x)).plus(result.1.at(x)).equals(dividend.at(x))
   }
 
-  // Each step divides by the leading coefficient once, so this scale keeps them all whole.
-  scale = by.whole.leading().pow(max(0, dividend.degree() - by.degree() + 1))
+  // A step of long division divides by the leading coefficient, so this scale keeps each one whole.
+  // With a constant, no step affects another, and once is enough for them all.
+  steps = if by.degree() == 0 { 1 } else { max(0, dividend.degree() - by.degree() + 1) }
+  scale = by.whole.leading().pow(steps)
   division = dividend.whole.scale(scale).div_rem(by.whole)
   divisor = dividend.divisor.mul(scale)
-  (over(division.quotient.scale(by.divisor), divisor), over(division.remainder, divisor))
+  quotient = over(division.quotient.scale(by.divisor), divisor)
+  remainder = over(division.remainder, divisor)
+  prove every x: Int {
+    quotient.at(x).times(by.at(x)).plus(remainder.at(x)).equals(dividend.at(x))
+  } by {
+    raw_quotient = Rational {
+      top: by.divisor.value() * division.quotient.at(x),
+      bottom: divisor.value(),
+    }
+
+    raw_remainder = Rational { top: division.remainder.at(x), bottom: divisor.value() }
+    raw_sum = raw_quotient.times(by.at(x)).plus(raw_remainder)
+    prove division.quotient.at(x) * by.whole.at(x) + division.remainder.at(x)
+      == scale.value() * dividend.whole.at(x)
+    prove raw_sum.equals(dividend.at(x))
+    rational.times_keeps_equality(quotient.at(x), raw_quotient, by.at(x))
+    rational.plus_keeps_equality(
+      quotient.at(x).times(by.at(x)),
+      raw_quotient.times(by.at(x)),
+      remainder.at(x),
+      raw_remainder,
+    )
+    rational.equals_is_transitive(
+      quotient.at(x).times(by.at(x)).plus(remainder.at(x)),
+      raw_sum,
+      dividend.at(x),
+    )
+  }
+
+  (quotient, remainder)
 }
 
 // Writes the polynomial in a variable of your choice, as in "s^2 - (1/2)s + 3".

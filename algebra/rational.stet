@@ -55,3 +55,17 @@ pub proof fn over_keeps_equality(a: Rational, same_a: Rational, b: Rational, sam
   require a.equals(same_a), b.equals(same_b), b.top != 0
   claim a.over(b).equals(same_a.over(same_b))
 }
+
+pub proof fn plus_keeps_equality(a: Rational, same_a: Rational, b: Rational, same_b: Rational) {
+  require a.equals(same_a), b.equals(same_b)
+  claim a.plus(b).equals(same_a.plus(same_b))
+}
+
+pub proof fn times_keeps_equality(a: Rational, same_a: Rational, b: Rational) {
+  require a.equals(same_a), b.is_defined()
+  claim a.times(b).equals(same_a.times(b))
+}
+
+pub proof fn plus_is_associative(a: Rational, b: Rational, c: Rational) {
+  claim a.plus(b).plus(c) == a.plus(b.plus(c))
+}

@@ -21,28 +21,103 @@ pub type PartialFractions {
 
 pub PartialFractions is Equal
 
+// The value of the parts at x, for claims.
+pub spec fn PartialFractions.at(self, x: Int) -> Rational {
+  terms_at(@terms, x).plus(@polynomial.at(x))
+}
+
+spec fn terms_at(terms: [Term], x: Int) -> Rational {
+  last = terms.last() else return whole_number(0)
+  terms_at(terms[..terms.size - 1], x).plus(last.at(x))
+}
+
+spec fn Term.at(self, x: Int) -> Rational {
+  base = @factor.at(x)
+  @numerator.at(x).over(Rational { top: base.top.power(@power), bottom: base.bottom.power(@power) })
+}
+
 // Poles of the same order share one factor, so 1/(x^2 - 1) is a single term.
 pub fn Ratio.partial_fractions(self) -> PartialFractions {
+  claim every x: Int { result.at(x).follows(@filled_at(x)) }
+  claim result.holes == @holes()
+
   // What's still to be split is `rest / remaining`.
-  var rest = @numerator(), remaining = @denominator(), terms = List<Term>()
+  var rest = @numerator(), remaining = @bottom, terms = List<Term>()
   for repeated in factors.square_free_factors(@bottom) {
+    invariant every x: Int { adds_back(self, terms, rest, remaining.at(x), x) }
+
+    cofactor = remaining.checked_div(repeated.factor.pow(repeated.multiplicity))
+      else panic("a factor leaves no remainder")
     factor = from_whole(repeated.factor)
-    cofactor = exact_quotient(remaining, from_whole(repeated.factor.pow(repeated.multiplicity)))
-    inverse = inverse_modulo(cofactor, factor)
-    for power in reverse 1..=repeated.multiplicity {
+    inverse = inverse_modulo(from_whole(cofactor), factor)
+    for lower_power in reverse 0..repeated.multiplicity {
+      invariant every x: Int {
+        adds_back(self, terms, rest, cofactor.at(x) * repeated.factor.at(x).power(lower_power), x)
+      }
+
       // Taking this term away leaves a multiple of the factor on top, which then cancels.
       numerator = divide(divide(rest, factor).1.mul(inverse), factor).1
-      rest = exact_quotient(rest.sub(numerator.mul(cofactor)), factor)
-      if not numerator.is_zero() { terms.push(Term { numerator, factor, power }) }
+      next_rest = without_term(rest, numerator, cofactor, repeated.factor)
+      term = Term { numerator, factor, power: lower_power + 1 }
+      proof step_adds_back(self, terms, term, rest, next_rest, cofactor)
+      rest = next_rest
+      if not term.numerator.is_zero() { terms.push(term) }
     }
 
     remaining = cofactor
   }
 
-  PartialFractions { polynomial: exact_quotient(rest, remaining), terms, holes: @holes() }
+  quotient = exact_quotient(rest, from_whole(copy remaining))
+  prove every x: Int {
+    terms_at(terms, x).plus(quotient.at(x)).follows(@filled_at(x))
+  } by {
+    if @filled_at(x).is_defined() {
+      rest_becomes_polynomial(
+        @filled_at(x),
+        terms_at(terms, x),
+        rest.at(x),
+        remaining.at(x),
+        quotient.at(x),
+      )
+    }
+  }
+
+  PartialFractions { polynomial: quotient, terms, holes: @holes() }
+}
+
+// Returns `(rest - numerator * cofactor) / factor`.
+fn without_term(
+  rest: Polynomial,
+  numerator: Polynomial,
+  cofactor: IntPolynomial,
+  factor: IntPolynomial,
+) -> Polynomial {
+  claim every x: Int {
+    result.at(x)
+      .times(whole_number(factor.at(x)))
+      .equals(rest.at(x).minus(numerator.at(x).times(whole_number(cofactor.at(x)))))
+  }
+
+  product = numerator.mul(from_whole(cofactor))
+  difference = rest.sub(product)
+  prove every x: Int {
+    difference.at(x).equals(rest.at(x).minus(numerator.at(x).times(whole_number(cofactor.at(x)))))
+  } by {
+    exact = numerator.at(x).times(whole_number(cofactor.at(x)))
+    rational.plus_keeps_equality(rest.at(x), rest.at(x), product.at(x).negated(), exact.negated())
+    rational.equals_is_transitive(
+      difference.at(x),
+      rest.at(x).minus(product.at(x)),
+      rest.at(x).minus(exact),
+    )
+  }
+
+  exact_quotient(difference, from_whole(factor))
 }
 
 fn exact_quotient(dividend: Polynomial, factor: Polynomial) -> Polynomial {
+  claim every x: Int { result.at(x).times(factor.at(x)).equals(dividend.at(x)) }
+
   (quotient, remainder) = divide(dividend, factor)
   if not remainder.is_zero() { panic("a factor leaves no remainder") }
   quotient

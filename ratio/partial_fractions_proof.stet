@@ -1,0 +1,150 @@
+// Why the partial fractions add back: each step moves some value from the rest into a term.
+part of polyratio
+
+// The terms so far and `rest / remaining` add up to the ratio at x, unless x is a pole.
+spec fn adds_back(ratio: Ratio, terms: [Term], rest: Polynomial, remaining: Int, x: Int) -> Bool {
+  terms_at(terms, x).plus(rest.at(x).over(whole_number(remaining))).follows(ratio.filled_at(x))
+}
+
+proof fn step_adds_back(
+  ratio: Ratio,
+  terms: [Term],
+  term: Term,
+  rest: Polynomial,
+  next_rest: Polynomial,
+  cofactor: IntPolynomial,
+) {
+  spec factor = whole_of(term.factor)
+  spec after = if term.numerator.is_zero() { terms } else { terms + [term] }
+
+  require term.power >= 1, divisor_of(term.factor).value() == 1
+  require every x: Int {
+    adds_back(ratio, terms, rest, cofactor.at(x) * factor.at(x).power(term.power), x)
+  }
+
+  require every x: Int {
+    next_rest.at(x)
+      .times(whole_number(factor.at(x)))
+      .equals(rest.at(x).minus(term.numerator.at(x).times(whole_number(cofactor.at(x)))))
+  }
+
+  claim every x: Int {
+    adds_back(ratio, after, next_rest, cofactor.at(x) * factor.at(x).power(term.power - 1), x)
+  } by {
+    if ratio.filled_at(x).is_defined() {
+      powers_of_one(term.power)
+      lower_power = factor.at(x).power(term.power - 1)
+      prove factor.at(x).power(term.power) == factor.at(x) * lower_power
+      prove term.at(x) == term.numerator.at(x).over(whole_number(factor.at(x) * lower_power))
+      prove (terms + [term])[..terms.size] == terms
+      prove terms_at(terms + [term], x) == terms_at(terms, x).plus(term.at(x))
+      term_is_moved(
+        ratio.filled_at(x),
+        terms_at(terms, x),
+        terms_at(after, x),
+        term.numerator.at(x),
+        rest.at(x),
+        next_rest.at(x),
+        factor.at(x),
+        cofactor.at(x),
+        lower_power,
+      )
+    }
+  }
+}
+
+proof fn powers_of_one(exponent: Int) {
+  claim Int(1).power(exponent) == 1
+
+  if exponent > 0 { powers_of_one(exponent - 1) }
+}
+
+proof fn zero_adds_nothing(a: Rational, zero: Rational, b: Rational) {
+  require a.is_defined(), zero.is_defined(), b.is_defined(), zero.top == 0
+  claim a.plus(b).equals(a.plus(zero.plus(b)))
+}
+
+proof fn term_and_rest_add_up(
+  numerator: Rational,
+  rest: Rational,
+  next_rest: Rational,
+  factor: Int,
+  cofactor: Int,
+  lower_power: Int,
+) {
+  require factor != 0, cofactor != 0, lower_power != 0
+  require next_rest.times(whole_number(factor))
+    .equals(rest.minus(numerator.times(whole_number(cofactor))))
+  claim numerator.over(whole_number(factor * lower_power))
+    .plus(next_rest.over(whole_number(cofactor * lower_power)))
+    .equals(rest.over(whole_number(cofactor * (factor * lower_power))))
+
+  term = Rational { top: numerator.top, bottom: numerator.bottom * (factor * lower_power) }
+  left = Rational { top: next_rest.top, bottom: next_rest.bottom * (cofactor * lower_power) }
+  whole = Rational { top: rest.top, bottom: rest.bottom * (cofactor * (factor * lower_power)) }
+  prove numerator.is_defined() and rest.is_defined() and next_rest.is_defined()
+  prove term == numerator.over(whole_number(factor * lower_power))
+  prove left == next_rest.over(whole_number(cofactor * lower_power))
+  prove whole == rest.over(whole_number(cofactor * (factor * lower_power)))
+  prove term.is_defined() and left.is_defined() and whole.is_defined()
+  prove term.plus(left).is_defined()
+  multiply_both_sides(
+    next_rest.top * factor * rest.bottom * numerator.bottom,
+    (rest.top * numerator.bottom - numerator.top * cofactor * rest.bottom) * next_rest.bottom,
+    cofactor * factor * lower_power * lower_power,
+  )
+  prove term.plus(left).top * whole.bottom == whole.top * term.plus(left).bottom
+}
+
+// `after` is `before` with one more term, or is the same if that term would be zero.
+proof fn term_is_moved(
+  goal: Rational,
+  before: Rational,
+  after: Rational,
+  numerator: Rational,
+  rest: Rational,
+  next_rest: Rational,
+  factor: Int,
+  cofactor: Int,
+  lower_power: Int,
+) {
+  require numerator.is_defined(), next_rest.is_defined()
+  require before.plus(rest.over(whole_number(cofactor * (factor * lower_power)))).equals(goal)
+  require next_rest.times(whole_number(factor))
+    .equals(rest.minus(numerator.times(whole_number(cofactor))))
+  require after == before.plus(numerator.over(whole_number(factor * lower_power)))
+    or (after == before and numerator.top == 0)
+  claim after.plus(next_rest.over(whole_number(cofactor * lower_power))).equals(goal)
+
+  whole = rest.over(whole_number(cofactor * (factor * lower_power)))
+  term = numerator.over(whole_number(factor * lower_power))
+  left = next_rest.over(whole_number(cofactor * lower_power))
+  prove factor != 0 and cofactor != 0 and lower_power != 0 and before.is_defined()
+  prove term.is_defined() and left.is_defined() and whole.is_defined()
+  term_and_rest_add_up(numerator, rest, next_rest, factor, cofactor, lower_power)
+  rational.plus_is_associative(before, term, left)
+  if after == before and numerator.top == 0 { zero_adds_nothing(before, term, left) }
+  rational.plus_keeps_equality(before, before, term.plus(left), whole)
+  prove after.plus(left).equals(before.plus(term.plus(left)))
+  rational.equals_is_transitive(after.plus(left), before.plus(term.plus(left)), before.plus(whole))
+  rational.equals_is_transitive(after.plus(left), before.plus(whole), goal)
+}
+
+proof fn rest_becomes_polynomial(
+  goal: Rational,
+  terms: Rational,
+  rest: Rational,
+  remaining: Int,
+  quotient: Rational,
+) {
+  require terms.plus(rest.over(whole_number(remaining))).equals(goal)
+  require quotient.times(whole_number(remaining)).equals(rest)
+  claim terms.plus(quotient).equals(goal)
+
+  rational.plus_keeps_equality(terms, terms, quotient, rest.over(whole_number(remaining)))
+  rational.equals_is_transitive(
+    terms.plus(quotient),
+    terms.plus(rest.over(whole_number(remaining))),
+    goal,
+  )
+}
