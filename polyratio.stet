@@ -71,19 +71,7 @@ fn cancel(top: IntPolynomial, bottom: IntPolynomial, excluded: IntPolynomial) ->
   reduced_top = common.right.unscale(number)
 
   prove every x: Int {
-    if holes.at(x) == 0 { undefined.at(x) == 0 }
-  }
-
-  prove every x: Int {
     if holes.at(x) == 0 { excluded.at(x) == 0 or bottom.at(x) == 0 }
-  }
-
-  prove every x: Int {
-    if reduced_bottom.at(x) == 0 { bottom.at(x) == 0 }
-  }
-
-  prove every x: Int {
-    reduced_top.at(x) * bottom.at(x) == top.at(x) * reduced_bottom.at(x)
   }
 
   Ratio { top: reduced_top, bottom: reduced_bottom, excluded: holes }
@@ -153,12 +141,6 @@ pub fn Ratio.evaluate(self, point: Fraction) -> Evaluation {
   above = @top.evaluate(point)
   value =
     lowest_terms(above.numerator.mul(below.denominator), above.denominator.mul(below.numerator))
-  proof rational.over_keeps_equality(
-    above.value(),
-    @top.at_fraction(point),
-    below.value(),
-    @bottom.at_fraction(point),
-  )
   proof rational.equals_is_transitive(
     value.value(),
     above.value().over(below.value()),

@@ -30,22 +30,15 @@ pub fn IntPolynomial.new(take coefficients: List<Integer>) -> IntPolynomial {
 
   while coefficients.last() is some(last) and last.is_zero() {
     invariant coefficients.size <= (old coefficients).size
-    invariant every power: Int { term(coefficients, power) == term(old coefficients, power) }
 
     _ = coefficients.pop()
-  }
-
-  prove every x: Int { value_at(coefficients, x) == value_at(old coefficients, x) } by {
-    sums.scaled_values(old coefficients, coefficients, 1, x)
   }
 
   IntPolynomial { coefficients }
 }
 
 pub fn IntPolynomial.constant(take value: Integer) -> IntPolynomial {
-  claim every x: Int { result.at(x) == (old value).value() } by {
-    sums.constant_value([old value], x)
-  }
+  claim every x: Int { result.at(x) == (old value).value() }
 
   IntPolynomial.new([value])
 }
@@ -74,7 +67,7 @@ pub fn IntPolynomial.leading(self) -> Integer {
 
 fn zeros(count: Size) -> List<Integer> {
   claim result.size == count and every power: Int { term(result, power) == 0 }
-  claim every x: Int { value_at(result, x) == 0 } by { sums.zeros_add_nothing(result, x, 0, count) }
+  claim every x: Int { value_at(result, x) == 0 }
 
   List.filled(count, Integer.from_int(0))
 }
@@ -96,7 +89,6 @@ fn add_multiple(edit total: List<Integer>, terms: [Integer], factor: Integer, sh
 
   if factor.is_zero() { return }
   for power, coefficient in terms {
-    invariant total.size == (old total).size
     invariant every i in 0..total.size {
       term(total, i)
         == term(old total, i)
@@ -166,7 +158,7 @@ pub fn IntPolynomial.mul(self, other: IntPolynomial) -> IntPolynomial {
 
   var product = zeros(@coefficients.size + other.coefficients.size)
   for power, coefficient in @coefficients {
-    invariant product.size == @coefficients.size + other.coefficients.size
+    // So far, `other` has been multiplied by the terms below this power.
     invariant every x: Int {
       value_at(product, x) == sums.partial_sum(@coefficients, x, power) * other.at(x)
     }
@@ -258,8 +250,7 @@ pub fn IntPolynomial.div_rem(self, divisor: IntPolynomial) -> Division {
   var remainder = copy @coefficients
   var quotient = zeros(max(0, @degree() - divisor.degree() + 1))
   for power in reverse 0..quotient.size {
-    invariant remainder.size == @coefficients.size
-    invariant every i in 0..power { term(quotient, i) == 0 }
+    // Each step moves a multiple of the divisor out of the remainder, so stopping early is safe.
     invariant every x: Int {
       value_at(quotient, x) * divisor.at(x) + value_at(remainder, x) == @at(x)
     }

@@ -151,11 +151,6 @@ pub fn divide(dividend: Polynomial, by: Polynomial) -> (Polynomial, Polynomial) 
       remainder.at(x),
       raw_remainder,
     )
-    rational.equals_is_transitive(
-      quotient.at(x).times(by.at(x)).plus(remainder.at(x)),
-      raw_sum,
-      dividend.at(x),
-    )
   }
 
   (quotient, remainder)

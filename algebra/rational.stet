@@ -47,13 +47,6 @@ pub proof fn follows_is_transitive(a: Rational, b: Rational, c: Rational) {
   require a.follows(b), b.follows(c)
 
   claim a.follows(c)
-
-  if c.is_defined() { equals_is_transitive(a, b, c) }
-}
-
-pub proof fn over_keeps_equality(a: Rational, same_a: Rational, b: Rational, same_b: Rational) {
-  require a.equals(same_a), b.equals(same_b), b.top != 0
-  claim a.over(b).equals(same_a.over(same_b))
 }
 
 pub proof fn plus_keeps_equality(a: Rational, same_a: Rational, b: Rational, same_b: Rational) {

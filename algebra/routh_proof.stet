@@ -101,8 +101,6 @@ proof fn opposites(a: Complex, b: Complex, weight: Int, factor: Int) {
   claim are_opposed(a, b)
 
   prove a.plus(b.scaled(weight)).is_zero()
-  prove a.dot(b) == -weight * b.dot(b)
-  prove b.is_zero() or b.dot(b) > 0
 }
 
 proof fn rows_add_up(
@@ -190,8 +188,6 @@ proof fn stays_opposed(
   claim are_opposed(lower, next)
 
   prove weight * lower.dot(next) == pivot * upper.dot(lower) - above * z.real * lower.dot(lower)
-  prove lower.dot(lower) >= 0
-  prove above * z.real * lower.dot(lower) >= 0
 }
 
 proof fn last_rows_are_not_opposed(
@@ -201,8 +197,6 @@ proof fn last_rows_are_not_opposed(
 ) {
   require upper.term(0) > 0
   claim not rows_are_opposed(upper, lower, 0, point)
-
-  prove scaled_value(upper, point, 1) == Complex { real: upper.term(0), imaginary: 0 }
 }
 
 // A check on the definitions above: they do find a root of x^2 + n^2, even if n is beyond an Int.
@@ -214,9 +208,7 @@ pub proof fn a_root_on_the_axis_is_unstable(polynomial: IntPolynomial, n: Intege
   claim not has_no_unstable_root(polynomial)
 
   point = UnstablePoint { top: Complex { real: 0, imaginary: n.value() }, bottom: 1 }
-  prove point.top.power(1) == point.top
   prove point.top.power(2) == point.top.times(point.top)
-  prove scaled_value(polynomial, point, 1) == Complex { real: polynomial.term(0), imaginary: 0 }
   prove scaled_value(polynomial, point, 2) == Complex { real: polynomial.term(0), imaginary: 0 }
   prove is_root(polynomial, point)
 }

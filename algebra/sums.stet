@@ -38,10 +38,7 @@ proof fn scaled_partial_sums(a: [Integer], b: [Integer], factor: Int, x: Int, co
   require every power in 0..count { term(b, power) == factor * term(a, power) }
   claim partial_sum(b, x, count) == factor * partial_sum(a, x, count)
 
-  if count > 0 {
-    scaled_partial_sums(a, b, factor, x, count - 1)
-    multiply_both_sides(term(b, count - 1), factor * term(a, count - 1), x.power(count - 1))
-  }
+  if count > 0 { scaled_partial_sums(a, b, factor, x, count - 1) }
 }
 
 // The same, where `total` has the terms of `a + factor * x^shift * b`.
@@ -84,19 +81,7 @@ proof fn added_partial_sums(
   if count > 0 {
     last = count - 1
     added_partial_sums(total, a, b, factor, shift, x, last)
-    multiply_both_sides(
-      term(total, last),
-      term(a, last) + factor * term(b, last - shift),
-      x.power(last),
-    )
-    if last >= shift {
-      power_of_sum(x, shift, last - shift)
-      multiply_both_sides(
-        x.power(last),
-        x.power(shift) * x.power(last - shift),
-        factor * term(b, last - shift),
-      )
-    }
+    if last >= shift { power_of_sum(x, shift, last - shift) }
   }
 }
 

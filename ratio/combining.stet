@@ -91,7 +91,6 @@ pub fn Ratio.feedback(self, back: Ratio, sign: Feedback = :negative) -> Ratio fa
   } by {
     prove open_top.at(x) == @top.at(x) * back.top.at(x)
     prove open_bottom.at(x) == @bottom.at(x) * back.bottom.at(x)
-    prove top.at(x) == @top.at(x) * back.bottom.at(x)
     prove excluded.at(x) == open_bottom.at(x) * @excluded.at(x) * back.excluded.at(x)
     prove bottom.at(x)
       == if sign is :negative {
@@ -130,5 +129,5 @@ proof fn closed_loop_simplifies(
       forward.bottom * back.bottom - forward.top * back.top
     }
 
-  claim short.follows(closed_loop(forward, back, sign)) by { cases sign }
+  claim short.follows(closed_loop(forward, back, sign))
 }

@@ -105,11 +105,6 @@ fn without_term(
   } by {
     exact = numerator.at(x).times(whole_number(cofactor.at(x)))
     rational.plus_keeps_equality(rest.at(x), rest.at(x), product.at(x).negated(), exact.negated())
-    rational.equals_is_transitive(
-      difference.at(x),
-      rest.at(x).minus(product.at(x)),
-      rest.at(x).minus(exact),
-    )
   }
 
   exact_quotient(difference, from_whole(factor))

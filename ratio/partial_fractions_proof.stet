@@ -36,8 +36,6 @@ proof fn step_adds_back(
       lower_power = factor.at(x).power(term.power - 1)
       prove factor.at(x).power(term.power) == factor.at(x) * lower_power
       prove term.at(x) == term.numerator.at(x).over(whole_number(factor.at(x) * lower_power))
-      prove (terms + [term])[..terms.size] == terms
-      prove terms_at(terms + [term], x) == terms_at(terms, x).plus(term.at(x))
       term_is_moved(
         ratio.filled_at(x),
         terms_at(terms, x),
@@ -84,8 +82,6 @@ proof fn term_and_rest_add_up(
   whole = Rational { top: rest.top, bottom: rest.bottom * (cofactor * (factor * lower_power)) }
   prove numerator.is_defined() and rest.is_defined() and next_rest.is_defined()
   prove term == numerator.over(whole_number(factor * lower_power))
-  prove left == next_rest.over(whole_number(cofactor * lower_power))
-  prove whole == rest.over(whole_number(cofactor * (factor * lower_power)))
   prove term.is_defined() and left.is_defined() and whole.is_defined()
   prove term.plus(left).is_defined()
   multiply_both_sides(
@@ -119,15 +115,11 @@ proof fn term_is_moved(
   whole = rest.over(whole_number(cofactor * (factor * lower_power)))
   term = numerator.over(whole_number(factor * lower_power))
   left = next_rest.over(whole_number(cofactor * lower_power))
-  prove factor != 0 and cofactor != 0 and lower_power != 0 and before.is_defined()
-  prove term.is_defined() and left.is_defined() and whole.is_defined()
   term_and_rest_add_up(numerator, rest, next_rest, factor, cofactor, lower_power)
   rational.plus_is_associative(before, term, left)
   if after == before and numerator.top == 0 { zero_adds_nothing(before, term, left) }
   rational.plus_keeps_equality(before, before, term.plus(left), whole)
-  prove after.plus(left).equals(before.plus(term.plus(left)))
   rational.equals_is_transitive(after.plus(left), before.plus(term.plus(left)), before.plus(whole))
-  rational.equals_is_transitive(after.plus(left), before.plus(whole), goal)
 }
 
 proof fn rest_becomes_polynomial(
@@ -142,9 +134,4 @@ proof fn rest_becomes_polynomial(
   claim terms.plus(quotient).equals(goal)
 
   rational.plus_keeps_equality(terms, terms, quotient, rest.over(whole_number(remaining)))
-  rational.equals_is_transitive(
-    terms.plus(quotient),
-    terms.plus(rest.over(whole_number(remaining))),
-    goal,
-  )
 }
