@@ -54,17 +54,64 @@ fn Roots.factor(self) -> List<Int> {
   [@scale * @scale, -2 * @scale * @real, @real * @real + spread]
 }
 
+fn moved_left(all: [Roots]) -> Polynomial {
+  left = all.first_items(12).map(roots => Roots { ..roots, real: -1 - roots.real.abs() / 2 })
+  product(left.map(roots => (roots.factor(), 1)))
+}
+
 test "the verdict follows the roots that a polynomial was built from" (
   others: [Roots],
   last: Roots,
 ) {
   // All but the last are moved to the left, so that one root decides.
-  left = others.first_items(12).map(roots => Roots { ..roots, real: -1 - roots.real.abs() / 2 })
-  stable = product(left.map(roots => (roots.factor(), 1)))
+  stable = moved_left(others)
   expect stable.is_stable()
   for real in [last.real, 0] {
     tried = stable.mul(product([(Roots { ..last, real }.factor(), each(1, 2))]))
     expect tried.is_stable() == (real < 0)
     expect Ratio(Polynomial.new([fraction(-1, 3)]), tried).is_stable() == (real < 0)
   }
+}
+
+// The roots are (real ± sqrt(square)) / scale. They're real, and mostly irrational.
+type RealRoots { real: Int, square: u8, scale: Int } where -17 <= real <= 3 and 1 <= scale <= 5
+
+test "an irrational real root decides by its sign" (others: [Roots], pair: RealRoots) {
+  RealRoots { real, square, scale } = pair
+  factor: List<Int> = [scale * scale, -2 * scale * real, real * real - square]
+  tried = moved_left(others).mul(product([(factor, each(1, 2))]))
+  expect tried.is_stable() == (real < 0 and real * real > square)
+}
+
+test "an irrational root is judged rightly however near the axis it is" {
+  // Each p/q is nearer to √2 than the last, and on its other side. The last is within 10^-45.
+  var p = fraction(1), q = fraction(1)
+  stable = product([([1, 1, 1], 2), ([1, 3], 1)])
+  for step in 0..60 {
+    near = p.div(q)
+    is_above = step % 2 == 1
+
+    // The real roots -near ± √2, and then the complex ones -near ± √2 ± i.
+    pair = Polynomial.new([fraction(1), near.add(near), near.mul(near).sub(fraction(2))])
+    shifted = Polynomial.new([fraction(1), near])
+    squares = shifted.mul(shifted).add(Polynomial.from_ints([3]))
+    four = squares.mul(squares).sub(shifted.mul(shifted).mul(Polynomial.from_ints([8])))
+    expect stable.mul(pair).is_stable() == is_above
+    expect stable.mul(four).is_stable() == is_above
+    (p, q) = (p.add(q).add(q), p.add(q))
+  }
+}
+
+test "a loop around n equal lags has poles that no fraction gives, and a known critical gain" {
+  // The poles of k/((s + 1)^n + k) are -1 plus the nth roots of -k, which reach the axis when k is
+  // 1/cos(π/n)^n. For 5 lags that's 80√5 - 176, which is 2.885438199983175712...
+  (lags, stable_gain, unstable_gain) = each(
+    (3, "7.999999999999999999", "8"),
+    (4, "3.999999999999999999", "4"),
+    (5, "2.885438199983175712", "2.885438199983175713"),
+    (6, "2.370370370370370370", "64/27"),
+  )
+  plant = ratio([1], [1, 1]).pow(lags)
+  expect plant.feedback(Ratio.constant(Fraction.parse(stable_gain))).is_stable()
+  expect not plant.feedback(Ratio.constant(Fraction.parse(unstable_gain))).is_stable()
 }
