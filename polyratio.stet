@@ -15,6 +15,7 @@ import ./algebra/factors { common_factor, square_free_part }
 import ./algebra/fraction { lowest_terms }
 import ./algebra/int_polynomial { IntPolynomial }
 import ./algebra/integers { is_one }
+import ./algebra/point { Point, point_at }
 import ./algebra/polynomial { divide, divisor_of, from_whole, whole_of }
 import ./algebra/rational { whole_number }
 import ./algebra/routh
@@ -46,6 +47,11 @@ pub spec fn Ratio.filled_at(self, x: Int) -> Rational {
   Rational { top: @top.at(x), bottom: @bottom.at(x) }
 }
 
+// True unless the complex number z is a hole or a pole.
+spec fn Ratio.is_defined_at(self, z: Point) -> Bool {
+  not @bottom.is_zero_at(z) and not @excluded.is_zero_at(z)
+}
+
 spec fn quotient_at(
   top: IntPolynomial,
   bottom: IntPolynomial,
@@ -59,7 +65,10 @@ spec fn quotient_at(
 // that can cancel a factor goes through here.
 fn cancel(top: IntPolynomial, bottom: IntPolynomial, excluded: IntPolynomial) -> Ratio {
   require not bottom.is_zero(), not excluded.is_zero()
-  claim every x: Int { result.at(x).follows(quotient_at(top, bottom, excluded, x)) }
+  claim every x: Int { result.at(x).matches(quotient_at(top, bottom, excluded, x)) }
+  claim every z: Point {
+    result.is_defined_at(z) == (not bottom.is_zero_at(z) and not excluded.is_zero_at(z))
+  }
 
   common = common_factor(bottom, top)
   number = common.right.common_divisor(common.left.content()).mul_int(common.left.leading().sign())
@@ -70,8 +79,18 @@ fn cancel(top: IntPolynomial, bottom: IntPolynomial, excluded: IntPolynomial) ->
   holes = common_factor(undefined, reduced_bottom).left
   reduced_top = common.right.unscale(number)
 
+  prove every z: Point {
+    (holes.is_zero_at(z) or reduced_bottom.is_zero_at(z))
+      == (excluded.is_zero_at(z) or bottom.is_zero_at(z))
+  }
+
   prove every x: Int {
-    if holes.at(x) == 0 { excluded.at(x) == 0 or bottom.at(x) == 0 }
+    (holes.at(x) == 0 or reduced_bottom.at(x) == 0) == (excluded.at(x) == 0 or bottom.at(x) == 0)
+  } by {
+    int_polynomial.whole_roots(holes, x)
+    int_polynomial.whole_roots(reduced_bottom, x)
+    int_polynomial.whole_roots(excluded, x)
+    int_polynomial.whole_roots(bottom, x)
   }
 
   Ratio { top: reduced_top, bottom: reduced_bottom, excluded: holes }

@@ -3,6 +3,7 @@ import big { Integer }
 import ./fraction { Fraction }
 import ./int_polynomial { IntPolynomial }
 import ./integers { gcd }
+import ./point { Point }
 
 // Two polynomials are `factor * left` and `factor * right`.
 pub data Common { factor: IntPolynomial, left: IntPolynomial, right: IntPolynomial }
@@ -18,6 +19,13 @@ pub fn common_factor(a: IntPolynomial, b: IntPolynomial) -> Common {
   require not a.is_zero()
   claim every x: Int { result.factor.at(x) * result.left.at(x) == a.at(x) }
   claim every x: Int { result.factor.at(x) * result.right.at(x) == b.at(x) }
+  claim every z: Point {
+    a.is_zero_at(z) == (result.factor.is_zero_at(z) or result.left.is_zero_at(z))
+      and b.is_zero_at(z) == (result.factor.is_zero_at(z) or result.right.is_zero_at(z))
+  } by {
+    int_polynomial.product_roots(a, result.factor, result.left, z)
+    int_polynomial.product_roots(b, result.factor, result.right, z)
+  }
 
   if b.is_zero() {
     return Common { factor: a.primitive(), left: IntPolynomial.constant(a.content()), right: b }
@@ -77,11 +85,15 @@ fn unpack(value: Integer, bits: Size) -> IntPolynomial {
 // Returns the primitive polynomial that has the same roots, once each.
 pub fn square_free_part(polynomial: IntPolynomial) -> IntPolynomial {
   require not polynomial.is_zero()
-  claim every x: Int {
-    if result.at(x) == 0 { polynomial.at(x) == 0 }
+  claim every z: Point { result.is_zero_at(z) == polynomial.is_zero_at(z) }
+
+  derivative = polynomial.derivative()
+  Common { factor, left, right } = common_factor(polynomial, derivative)
+  prove every z: Point { left.is_zero_at(z) == polynomial.is_zero_at(z) } by {
+    int_polynomial.roots_are_kept(polynomial, derivative, factor, left, right, z)
   }
 
-  common_factor(polynomial, polynomial.derivative()).left.primitive()
+  left.primitive()
 }
 
 // The roots of `factor` are those that occur exactly `multiplicity` times.

@@ -1,9 +1,14 @@
 // Polynomials with whole-number coefficients. The rest of the package does its heavy work on these,
 // since they need no gcd after each step, as fractions do.
+part int_polynomial_proof
+
 import big { Integer }
+import ./formal { Formal }
 import ./fraction { Fraction, lowest_terms }
 import ./integers { exact_quotient, gcd, is_one }
-import ./rational { Rational }
+import ./point { Point, point_at }
+import ./rational { Rational, whole_number }
+import ./repeated_roots
 import ./sums { term, value_at }
 
 // The coefficient of x^i is at index i. The last isn't 0, so `==` compares values.
@@ -23,6 +28,15 @@ pub spec fn IntPolynomial.at_fraction(self, point: Fraction) -> Rational {
 }
 
 pub spec fn IntPolynomial.has_root(self, point: Fraction) -> Bool { @at_fraction(point).top == 0 }
+
+pub spec fn IntPolynomial.formal(self) -> Formal { formal.from_terms(@coefficients, 0) }
+
+// The same as `has_root`, for any complex number.
+pub spec fn IntPolynomial.is_zero_at(self, z: Point) -> Bool {
+  opaque
+
+  z.is_root_of(@formal())
+}
 
 pub fn IntPolynomial.new(take coefficients: List<Integer>) -> IntPolynomial {
   claim every power: Int { result.term(power) == term(old coefficients, power) }
@@ -45,7 +59,12 @@ pub fn IntPolynomial.constant(take value: Integer) -> IntPolynomial {
 
 pub fn IntPolynomial.zero() -> IntPolynomial { IntPolynomial { coefficients: [] } }
 
-pub fn IntPolynomial.one() -> IntPolynomial { IntPolynomial.constant(Integer.from_int(1)) }
+pub fn IntPolynomial.one() -> IntPolynomial {
+  claim every x: Int { result.at(x) == 1 }
+  claim every z: Point { not result.is_zero_at(z) } by { constant_roots(result, 1, z) }
+
+  IntPolynomial.constant(Integer.from_int(1))
+}
 
 pub fn IntPolynomial.is_zero(self) -> Bool { @coefficients.is_empty() }
 
@@ -155,6 +174,11 @@ pub fn IntPolynomial.neg(self) -> IntPolynomial {
 
 pub fn IntPolynomial.mul(self, other: IntPolynomial) -> IntPolynomial {
   claim every x: Int { result.at(x) == @at(x) * other.at(x) }
+  claim every z: Point {
+    result.is_zero_at(z) == (@is_zero_at(z) or other.is_zero_at(z))
+  } by {
+    product_roots(result, self, other, z)
+  }
 
   var product = zeros(@coefficients.size + other.coefficients.size)
   for power, coefficient in @coefficients {
@@ -195,6 +219,8 @@ pub fn IntPolynomial.pow(self, exponent: Size) -> IntPolynomial {
 }
 
 pub fn IntPolynomial.derivative(self) -> IntPolynomial {
+  claim every power: Size { result.term(power) == (power + 1) * @term(power + 1) }
+
   if @is_zero() { return self }
   IntPolynomial.new(List.filled_by(@degree(), power => @coefficients[power + 1].mul_int(power + 1)))
 }
@@ -224,6 +250,12 @@ pub fn IntPolynomial.unscale(self, factor: Integer) -> IntPolynomial {
     sums.scaled_values(result.coefficients, @coefficients, factor.value(), x)
   }
 
+  claim every z: Point {
+    if factor.value() != 0 { result.is_zero_at(z) == @is_zero_at(z) }
+  } by {
+    scaled_roots(self, factor.value(), result, z)
+  }
+
   if is_one(factor) { return self }
   IntPolynomial.new(@coefficients.map(coefficient => exact_quotient(coefficient, factor)))
 }
@@ -232,6 +264,9 @@ pub fn IntPolynomial.unscale(self, factor: Integer) -> IntPolynomial {
 pub fn IntPolynomial.primitive(self) -> IntPolynomial {
   claim every power: Int { @content().value() * result.term(power) == @term(power) }
   claim if not @is_zero() { result.degree() == @degree() and result.term(@degree()) > 0 }
+  claim every z: Point {
+    if not @is_zero() { result.is_zero_at(z) == @is_zero_at(z) }
+  }
 
   @unscale(@content())
 }

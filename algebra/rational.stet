@@ -36,6 +36,11 @@ pub spec fn Rational.follows(self, formula: Rational) -> Bool {
   if formula.is_defined() { @equals(formula) }
 }
 
+// True if this is the number that the formula gives, or if neither is a number.
+pub spec fn Rational.matches(self, formula: Rational) -> Bool {
+  @follows(formula) and @is_defined() == formula.is_defined()
+}
+
 pub proof fn equals_is_transitive(a: Rational, b: Rational, c: Rational) {
   require a.equals(b), b.equals(c)
   claim a.equals(c)

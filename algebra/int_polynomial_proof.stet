@@ -1,0 +1,118 @@
+// How a polynomial's values at every Int settle where its roots are, even the complex ones.
+part of int_polynomial
+
+pub proof fn formal_values(a: IntPolynomial, x: Int) {
+  claim a.formal().at(x) == a.at(x)
+
+  formal.from_terms_values(a.coefficients, x, 0)
+}
+
+pub proof fn equals_formal(a: IntPolynomial, other: Formal) {
+  require other.size() <= 1 << 62, every x: Int { a.at(x) == other.at(x) }
+  claim a.formal().equals(other)
+
+  prove every x: Int { a.formal().at(x) == other.at(x) } by { formal_values(a, x) }
+
+  formal.agreeing_at_every_int(a.formal(), other)
+}
+
+pub proof fn product_roots(product: IntPolynomial, a: IntPolynomial, b: IntPolynomial, z: Point) {
+  require every x: Int { product.at(x) == a.at(x) * b.at(x) }
+  claim product.is_zero_at(z) == (a.is_zero_at(z) or b.is_zero_at(z))
+
+  prove every x: Int { product.at(x) == a.formal().times(b.formal()).at(x) } by {
+    formal_values(a, x)
+    formal_values(b, x)
+  }
+
+  equals_formal(product, a.formal().times(b.formal()))
+  point.product_roots(product.formal(), a.formal(), b.formal(), z)
+}
+
+pub proof fn scaled_roots(scaled: IntPolynomial, factor: Int, a: IntPolynomial, z: Point) {
+  require factor != 0, every x: Int { scaled.at(x) == factor * a.at(x) }
+  claim scaled.is_zero_at(z) == a.is_zero_at(z)
+
+  prove every x: Int { scaled.at(x) == a.formal().scaled(factor).at(x) } by { formal_values(a, x) }
+
+  equals_formal(scaled, a.formal().scaled(factor))
+  point.scaled_roots(scaled.formal(), factor, a.formal(), z)
+}
+
+pub proof fn constant_roots(a: IntPolynomial, value: Int, z: Point) {
+  require every x: Int { a.at(x) == value }
+  claim a.is_zero_at(z) == (value == 0)
+
+  equals_formal(a, formal.constant(value))
+  point.constant_roots(a.formal(), value, z)
+}
+
+pub proof fn fraction_roots(a: IntPolynomial, fraction: Fraction) {
+  claim a.is_zero_at(point_at(fraction.value())) == a.has_root(fraction)
+
+  point.fraction_roots(a.formal(), fraction.value())
+  formal.from_terms_is_horner(a.coefficients, fraction.value(), 0)
+}
+
+pub proof fn whole_roots(a: IntPolynomial, x: Int) {
+  claim a.is_zero_at(point_at(whole_number(x))) == (a.at(x) == 0)
+
+  point.fraction_roots(a.formal(), whole_number(x))
+  formal.from_terms_is_horner(a.coefficients, whole_number(x), 0)
+  sums.horner_is_sum(a.coefficients, x, 0)
+}
+
+pub proof fn formal_is_not_zero(a: IntPolynomial) {
+  require not a.is_zero()
+  claim not a.formal().is_zero()
+
+  formal.from_terms_terms(a.coefficients, 0, a.degree())
+  if a.formal().is_zero() { formal.zero_terms(a.formal(), a.degree()) }
+}
+
+// If `a` and its derivative are `common * kept` and `common * rest`, then `kept` has all of a's
+// roots.
+pub proof fn roots_are_kept(
+  a: IntPolynomial,
+  derived: IntPolynomial,
+  common: IntPolynomial,
+  kept: IntPolynomial,
+  rest: IntPolynomial,
+  z: Point,
+) {
+  require not a.is_zero()
+  require every power in 0..a.coefficients.size + derived.coefficients.size {
+    derived.term(power) == (power + 1) * a.term(power + 1)
+  }
+
+  require every x: Int { common.at(x) * kept.at(x) == a.at(x) }
+  require every x: Int { common.at(x) * rest.at(x) == derived.at(x) }
+  claim kept.is_zero_at(z) == a.is_zero_at(z)
+
+  exact = repeated_roots.derivative(a.formal())
+  prove every power in 0..max(exact.size(), derived.formal().size()) {
+    exact.term(power) == derived.formal().term(power)
+  } by {
+    repeated_roots.derivative_terms(a.formal(), power)
+    formal.from_terms_terms(a.coefficients, 0, power + 1)
+    formal.from_terms_terms(derived.coefficients, 0, power)
+  }
+
+  prove every x: Int {
+    exact.times(kept.formal()).at(x) == a.formal().times(rest.formal()).at(x)
+  } by {
+    repeated_roots.same_terms(exact, derived.formal(), x)
+    formal_values(a, x)
+    formal_values(derived, x)
+    formal_values(kept, x)
+    formal_values(rest, x)
+    prove derived.at(x) * kept.at(x) == a.at(x) * rest.at(x)
+  }
+
+  formal.agreeing_at_every_int(exact.times(kept.formal()), a.formal().times(rest.formal()))
+  formal_is_not_zero(a)
+  product_roots(a, common, kept, z)
+  if a.is_zero_at(z) {
+    repeated_roots.root_is_kept(a.formal(), kept.formal(), rest.formal(), z)
+  }
+}
