@@ -12,6 +12,7 @@ part ratio/partial_fractions_proof
 part ratio/text
 
 import ./algebra/factors { common_factor, square_free_part }
+import ./algebra/formal { Formal }
 import ./algebra/fraction { lowest_terms }
 import ./algebra/int_polynomial { IntPolynomial }
 import ./algebra/integers { is_one }
@@ -100,7 +101,13 @@ pub fn Ratio.new(numerator: Polynomial, denominator: Polynomial) -> Ratio fails 
   claim fails == denominator.is_zero()
   claim if succeeds {
     every x: Int {
-      result.at(x).follows(numerator.at(x).over(denominator.at(x)))
+      result.at(x).matches(numerator.at(x).over(denominator.at(x)))
+    }
+  }
+
+  claim if succeeds {
+    every z: Point {
+      result.is_defined_at(z) == not whole_of(denominator).is_zero_at(z)
     }
   }
 
@@ -182,6 +189,16 @@ pub proof fn evaluate_agrees_with_at(ratio: Ratio, point: Fraction, x: Int) {
   sums.horner_is_sum(ratio.top.coefficients, x, 0)
   sums.horner_is_sum(ratio.bottom.coefficients, x, 0)
   sums.horner_is_sum(ratio.excluded.coefficients, x, 0)
+}
+
+// The same for `is_defined_at`, at any fraction.
+pub proof fn evaluate_agrees_with_is_defined_at(ratio: Ratio, point: Fraction) {
+  claim if ratio.evaluate(point) returns outcome {
+    (outcome is :value(_)) == ratio.is_defined_at(point_at(point.value()))
+  }
+
+  int_polynomial.fraction_roots(ratio.bottom, point)
+  int_polynomial.fraction_roots(ratio.excluded, point)
 }
 
 // Returns true if every pole has a negative real part, so a pole on the imaginary axis isn't

@@ -176,6 +176,24 @@ pub proof fn too_many_roots(a: Formal, count: Int) {
   }
 }
 
+// The same, for the roots of two polynomials between them.
+pub proof fn too_many_shared_roots(a: Formal, b: Formal, count: Int) {
+  decreases count
+  require a.size() + b.size() <= count, every x in 0..count { a.at(x) == 0 or b.at(x) == 0 }
+  claim a.is_zero() or b.is_zero()
+
+  if a.size() > 0 and b.size() > 0 {
+    root = count - 1
+    (first, second) = if a.at(root) == 0 { (a, b) } else { (b, a) }
+    prove every x in 0..root { first.deflated(root).at(x) == 0 or second.at(x) == 0 } by {
+      deflated_values(first, root, x)
+    }
+
+    too_many_shared_roots(first.deflated(root), second, root)
+    if not second.is_zero() { deflated_to_zero(first, root) }
+  }
+}
+
 // True if the two have the same value at every integer.
 pub spec fn Formal.equals(self, other: Formal) -> Bool {
   every x: Whole { @at(x.value) == other.at(x.value) }

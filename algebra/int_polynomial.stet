@@ -163,6 +163,12 @@ pub fn IntPolynomial.scale(self, factor: Integer) -> IntPolynomial {
     sums.scaled_values(@coefficients, result.coefficients, factor.value(), x)
   }
 
+  claim every z: Point {
+    if factor.value() != 0 { result.is_zero_at(z) == @is_zero_at(z) }
+  } by {
+    scaled_roots(result, factor.value(), self, z)
+  }
+
   IntPolynomial.new(@coefficients.map(coefficient => coefficient.mul(factor)))
 }
 

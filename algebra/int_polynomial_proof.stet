@@ -16,6 +16,14 @@ pub proof fn equals_formal(a: IntPolynomial, other: Formal) {
   formal.agreeing_at_every_int(a.formal(), other)
 }
 
+pub proof fn same_roots(a: IntPolynomial, other: Formal, z: Point) {
+  require other.size() <= 1 << 62, every x: Int { a.at(x) == other.at(x) }
+  claim a.is_zero_at(z) == z.is_root_of(other)
+
+  equals_formal(a, other)
+  point.scaled_roots(a.formal(), 1, other, z)
+}
+
 pub proof fn product_roots(product: IntPolynomial, a: IntPolynomial, b: IntPolynomial, z: Point) {
   require every x: Int { product.at(x) == a.at(x) * b.at(x) }
   claim product.is_zero_at(z) == (a.is_zero_at(z) or b.is_zero_at(z))
@@ -68,6 +76,22 @@ pub proof fn formal_is_not_zero(a: IntPolynomial) {
 
   formal.from_terms_terms(a.coefficients, 0, a.degree())
   if a.formal().is_zero() { formal.zero_terms(a.formal(), a.degree()) }
+}
+
+pub proof fn has_a_shared_non_root(a: IntPolynomial, b: IntPolynomial) {
+  require not a.is_zero(), not b.is_zero()
+  claim any x: Int { a.at(x) != 0 and b.at(x) != 0 }
+
+  if every x: Int { a.at(x) == 0 or b.at(x) == 0 } {
+    prove every x in 0..1 << 62 { a.formal().at(x) == 0 or b.formal().at(x) == 0 } by {
+      formal_values(a, x)
+      formal_values(b, x)
+    }
+
+    formal.too_many_shared_roots(a.formal(), b.formal(), 1 << 62)
+    formal_is_not_zero(a)
+    formal_is_not_zero(b)
+  }
 }
 
 // If `a` and its derivative are `common * kept` and `common * rest`, then `kept` has all of a's

@@ -64,6 +64,16 @@ pub proof fn times_keeps_equality(a: Rational, same_a: Rational, b: Rational) {
   claim a.times(b).equals(same_a.times(b))
 }
 
+pub proof fn times_reciprocal(product: Rational, a: Rational, b: Rational, reciprocal: Rational) {
+  require reciprocal.matches(whole_number(1).over(b)), product.matches(a.times(reciprocal))
+  claim product.matches(a.over(b))
+
+  if product.is_defined() {
+    prove a.times(reciprocal).equals(a.over(b))
+    equals_is_transitive(product, a.times(reciprocal), a.over(b))
+  }
+}
+
 pub proof fn plus_is_associative(a: Rational, b: Rational, c: Rational) {
   claim a.plus(b).plus(c) == a.plus(b.plus(c))
 }

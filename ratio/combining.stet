@@ -3,34 +3,51 @@ part of polyratio
 
 pub fn Ratio.neg(self) -> Ratio {
   claim every x: Int { result.at(x) == @at(x).negated() }
+  claim every z: Point { result.is_defined_at(z) == @is_defined_at(z) }
 
   Ratio { ..self, top: @top.neg() }
 }
 
 pub fn Ratio.add(self, other: Ratio) -> Ratio {
-  claim every x: Int { result.at(x).follows(@at(x).plus(other.at(x))) }
+  claim every x: Int { result.at(x).matches(@at(x).plus(other.at(x))) }
+  claim every z: Point {
+    result.is_defined_at(z) == (@is_defined_at(z) and other.is_defined_at(z))
+  }
 
   top = @top.mul(other.bottom).add(other.top.mul(@bottom))
   cancel(top, @bottom.mul(other.bottom), @excluded.mul(other.excluded))
 }
 
 pub fn Ratio.sub(self, other: Ratio) -> Ratio {
-  claim every x: Int { result.at(x).follows(@at(x).minus(other.at(x))) }
+  claim every x: Int { result.at(x).matches(@at(x).minus(other.at(x))) }
+  claim every z: Point {
+    result.is_defined_at(z) == (@is_defined_at(z) and other.is_defined_at(z))
+  }
 
   @add(other.neg())
 }
 
 pub fn Ratio.mul(self, other: Ratio) -> Ratio {
-  claim every x: Int { result.at(x).follows(@at(x).times(other.at(x))) }
+  claim every x: Int { result.at(x).matches(@at(x).times(other.at(x))) }
+  claim every z: Point {
+    result.is_defined_at(z) == (@is_defined_at(z) and other.is_defined_at(z))
+  }
 
   cancel(@top.mul(other.top), @bottom.mul(other.bottom), @excluded.mul(other.excluded))
 }
+
+// True if the ratio has a value at z that can be divided by.
+spec fn Ratio.is_nonzero_at(self, z: Point) -> Bool { @is_defined_at(z) and not @top.is_zero_at(z) }
 
 // Returns 1 over this ratio. Its poles become holes.
 pub fn Ratio.reciprocal(self) -> Ratio fails DivisionByZero {
   claim fails == @numerator().is_zero()
   claim if succeeds {
-    every x: Int { result.at(x).follows(whole_number(1).over(@at(x))) }
+    every x: Int { result.at(x).matches(whole_number(1).over(@at(x))) }
+  }
+
+  claim if succeeds {
+    every z: Point { result.is_defined_at(z) == @is_nonzero_at(z) }
   }
 
   if @top.is_zero() { fail DivisionByZero {} }
@@ -40,10 +57,22 @@ pub fn Ratio.reciprocal(self) -> Ratio fails DivisionByZero {
 pub fn Ratio.div(self, other: Ratio) -> Ratio fails DivisionByZero {
   claim fails == other.numerator().is_zero()
   claim if succeeds {
-    every x: Int { result.at(x).follows(@at(x).over(other.at(x))) }
+    every x: Int { result.at(x).matches(@at(x).over(other.at(x))) }
   }
 
-  @mul(other.reciprocal())
+  claim if succeeds {
+    every z: Point {
+      result.is_defined_at(z) == (@is_defined_at(z) and other.is_nonzero_at(z))
+    }
+  }
+
+  inverse = other.reciprocal()
+  quotient = @mul(inverse)
+  prove every x: Int { quotient.at(x).matches(@at(x).over(other.at(x))) } by {
+    rational.times_reciprocal(quotient.at(x), @at(x), other.at(x), inverse.at(x))
+  }
+
+  quotient
 }
 
 // For a negative power, raise the reciprocal.
@@ -72,8 +101,18 @@ pub type Feedback = negative | positive
 // G/(1 + GH), or G/(1 - GH) for positive feedback. Like that formula, it's undefined wherever G or
 // H is. It fails if the formula's denominator is zero everywhere.
 pub fn Ratio.feedback(self, back: Ratio, sign: Feedback = :negative) -> Ratio fails DivisionByZero {
+  claim fails == every x: Int { not closed_loop(@at(x), back.at(x), sign).is_defined() }
   claim if succeeds {
-    every x: Int { result.at(x).follows(closed_loop(@at(x), back.at(x), sign)) }
+    every x: Int { result.at(x).matches(closed_loop(@at(x), back.at(x), sign)) }
+  }
+
+  claim if succeeds {
+    every z: Point {
+      result.is_defined_at(z)
+        == (@is_defined_at(z)
+          and back.is_defined_at(z)
+          and not z.is_root_of(loop_divisor(self, back, sign)))
+    }
   }
 
   open_top = @top.mul(back.top)
@@ -83,11 +122,28 @@ pub fn Ratio.feedback(self, back: Ratio, sign: Feedback = :negative) -> Ratio fa
     :positive => open_bottom.sub(open_top)
   }
 
-  if bottom.is_zero() { fail DivisionByZero {} }
+  if bottom.is_zero() {
+    prove every x: Int { not closed_loop(@at(x), back.at(x), sign).is_defined() } by {
+      prove bottom.at(x) == 0
+    }
+
+    fail DivisionByZero {}
+  }
+
+  prove every z: Point {
+    bottom.is_zero_at(z) == z.is_root_of(loop_divisor(self, back, sign))
+  } by {
+    prove every x: Int { bottom.at(x) == loop_divisor(self, back, sign).at(x) } by {
+      loop_divisor_values(self, back, sign, x)
+    }
+
+    int_polynomial.same_roots(bottom, loop_divisor(self, back, sign), z)
+  }
+
   top = @top.mul(back.bottom)
   excluded = open_bottom.mul(@excluded).mul(back.excluded)
   prove every x: Int {
-    quotient_at(top, bottom, excluded, x).follows(closed_loop(@at(x), back.at(x), sign))
+    quotient_at(top, bottom, excluded, x).matches(closed_loop(@at(x), back.at(x), sign))
   } by {
     prove open_top.at(x) == @top.at(x) * back.top.at(x)
     prove open_bottom.at(x) == @bottom.at(x) * back.bottom.at(x)
@@ -105,7 +161,34 @@ pub fn Ratio.feedback(self, back: Ratio, sign: Feedback = :negative) -> Ratio fa
     }
   }
 
-  cancel(top, bottom, excluded)
+  closed = cancel(top, bottom, excluded)
+  proof is_defined_somewhere(closed)
+  closed
+}
+
+// The numerator of 1 + GH, or of 1 - GH, before anything is canceled.
+spec fn loop_divisor(forward: Ratio, back: Ratio, sign: Feedback) -> Formal {
+  open_top = forward.top.formal().times(back.top.formal())
+  open_bottom = forward.bottom.formal().times(back.bottom.formal())
+  open_bottom.plus(open_top.scaled(if sign is :negative { 1 } else { -1 }))
+}
+
+proof fn loop_divisor_values(forward: Ratio, back: Ratio, sign: Feedback, x: Int) {
+  claim loop_divisor(forward, back, sign).at(x)
+    == forward.bottom.at(x) * back.bottom.at(x)
+      + (if sign is :negative { 1 } else { -1 }) * forward.top.at(x) * back.top.at(x)
+
+  int_polynomial.formal_values(forward.top, x)
+  int_polynomial.formal_values(forward.bottom, x)
+  int_polynomial.formal_values(back.top, x)
+  int_polynomial.formal_values(back.bottom, x)
+}
+
+// So a call whose formula is defined nowhere has to fail.
+proof fn is_defined_somewhere(ratio: Ratio) {
+  claim any x: Int { ratio.at(x).is_defined() }
+
+  int_polynomial.has_a_shared_non_root(ratio.bottom, ratio.excluded)
 }
 
 spec fn closed_loop(forward: Rational, back: Rational, sign: Feedback) -> Rational {
@@ -121,6 +204,7 @@ proof fn closed_loop_simplifies(
   sign: Feedback,
   short: Rational,
 ) {
+  require forward.is_defined(), back.is_defined()
   require short.top == forward.top * back.bottom
   require short.bottom
     == if sign is :negative {
@@ -129,5 +213,5 @@ proof fn closed_loop_simplifies(
       forward.bottom * back.bottom - forward.top * back.top
     }
 
-  claim short.follows(closed_loop(forward, back, sign))
+  claim short.matches(closed_loop(forward, back, sign))
 }
