@@ -17,7 +17,7 @@ import ./algebra/fraction { lowest_terms }
 import ./algebra/int_polynomial { IntPolynomial }
 import ./algebra/integers { is_one }
 import ./algebra/point { Point, point_at }
-import ./algebra/polynomial { divide, divisor_of, from_whole, whole_of }
+import ./algebra/polynomial { divide, divisor_of, from_whole, whole_of, written_int_value }
 import ./algebra/rational { whole_number }
 import ./algebra/routh
 import ./algebra/sums
@@ -119,19 +119,65 @@ pub fn Ratio.new(numerator: Polynomial, denominator: Polynomial) -> Ratio fails 
 
 // The highest power comes first, so [1] and [1, 0, 4] make 1/(x^2 + 4).
 pub fn Ratio.from_ints(numerator: [Int], denominator: [Int]) -> Ratio fails DivisionByZero {
-  Ratio.new(Polynomial.from_ints(numerator), Polynomial.from_ints(denominator))
+  claim fails == every x: Int { written_int_value(denominator, x) == 0 }
+  claim if succeeds {
+    every x: Int {
+      result.at(x).matches(Rational {
+        top: written_int_value(numerator, x),
+        bottom: written_int_value(denominator, x),
+      })
+    }
+  }
+
+  (above, below) = (Polynomial.from_ints(numerator), Polynomial.from_ints(denominator))
+  ratio = Ratio.new(above, below)
+  proof is_defined_somewhere(ratio)
+  prove every x: Int {
+    ratio.at(x).matches(Rational {
+      top: written_int_value(numerator, x),
+      bottom: written_int_value(denominator, x),
+    })
+  } by {
+    rational.over_whole_numbers(
+      ratio.at(x),
+      above.at(x),
+      written_int_value(numerator, x),
+      below.at(x),
+      written_int_value(denominator, x),
+    )
+  }
+
+  ratio
 }
 
 pub fn Ratio.from_polynomial(value: Polynomial) -> Ratio {
+  claim every x: Int { result.at(x).equals(value.at(x)) }
+  claim every z: Point { result.is_defined_at(z) }
+
   cancel(whole_of(value), IntPolynomial.constant(divisor_of(value)), IntPolynomial.one())
 }
 
-pub fn Ratio.constant(value: Fraction) -> Ratio { Ratio.from_polynomial(Polynomial.new([value])) }
+pub fn Ratio.constant(value: Fraction) -> Ratio {
+  claim every x: Int { result.at(x).equals(value.value()) }
+  claim every z: Point { result.is_defined_at(z) }
 
-pub fn Ratio.from_int(value: Int) -> Ratio { Ratio.constant(Fraction.from_int(value)) }
+  Ratio.from_polynomial(Polynomial.new([value]))
+}
+
+pub fn Ratio.from_int(value: Int) -> Ratio {
+  claim every x: Int { result.at(x).equals(whole_number(value)) }
+  claim every z: Point { result.is_defined_at(z) }
+
+  Ratio.constant(Fraction.from_int(value))
+}
 
 // Returns x.
-pub fn Ratio.variable() -> Ratio { Ratio.from_polynomial(Polynomial.from_ints([1, 0])) }
+pub fn Ratio.variable() -> Ratio {
+  claim every x: Int { result.at(x).equals(whole_number(x)) }
+  claim every z: Point { result.is_defined_at(z) }
+
+  Ratio.from_polynomial(Polynomial.from_ints([1, 0]))
+}
 
 // Returns the numerator after canceling. Its coefficients are whole numbers.
 pub fn Ratio.numerator(self) -> Polynomial { from_whole(@top) }

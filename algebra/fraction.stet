@@ -37,10 +37,17 @@ pub fn Fraction.new(numerator: Integer, denominator: Integer) -> Fraction fails 
 }
 
 pub fn Fraction.from_int(n: Int) -> Fraction {
+  claim result.value() == Rational { top: n, bottom: 1 }
+
   Fraction { numerator: Integer.from_int(n), denominator: Integer.from_int(1) }
 }
 
 pub fn Fraction.from_ints(numerator: Int, denominator: Int) -> Fraction fails DivisionByZero {
+  claim fails == (denominator == 0)
+  claim if succeeds {
+    result.value().equals(Rational { top: numerator, bottom: denominator })
+  }
+
   Fraction.new(Integer.from_int(numerator), Integer.from_int(denominator))
 }
 

@@ -53,6 +53,9 @@ pub fn IntPolynomial.new(take coefficients: List<Integer>) -> IntPolynomial {
 
 pub fn IntPolynomial.constant(take value: Integer) -> IntPolynomial {
   claim every x: Int { result.at(x) == (old value).value() }
+  claim every z: Point { result.is_zero_at(z) == ((old value).value() == 0) } by {
+    constant_roots(result, (old value).value(), z)
+  }
 
   IntPolynomial.new([value])
 }
@@ -61,7 +64,7 @@ pub fn IntPolynomial.zero() -> IntPolynomial { IntPolynomial { coefficients: [] 
 
 pub fn IntPolynomial.one() -> IntPolynomial {
   claim every x: Int { result.at(x) == 1 }
-  claim every z: Point { not result.is_zero_at(z) } by { constant_roots(result, 1, z) }
+  claim every z: Point { not result.is_zero_at(z) }
 
   IntPolynomial.constant(Integer.from_int(1))
 }

@@ -1,9 +1,10 @@
 // Polynomials in one variable, with exact fractions as their coefficients.
 import big { Integer }
+import ./formal
 import ./fraction { DivisionByZero, Fraction, lowest_terms }
 import ./int_polynomial { IntPolynomial }
 import ./integers { exact_quotient, gcd, is_one }
-import ./rational { Rational }
+import ./rational { Rational, whole_number }
 import ./routh
 
 // The polynomial is `whole / divisor`, with the least positive divisor that makes `whole` whole. So
@@ -38,8 +39,18 @@ pub fn whole_of(polynomial: Polynomial) -> read IntPolynomial { polynomial.whole
 
 pub fn divisor_of(polynomial: Polynomial) -> read Integer { polynomial.divisor }
 
+// The value at x of the polynomial that has these coefficients, with the highest power first.
+pub spec fn written_value(coefficients: [Fraction], x: Int) -> Rational {
+  claim result.is_defined()
+
+  last = coefficients.last() else return whole_number(0)
+  written_value(coefficients[..coefficients.size - 1], x).times(whole_number(x)).plus(last.value())
+}
+
 // The highest power comes first, as it's written.
 pub fn Polynomial.new(coefficients: [Fraction]) -> Polynomial {
+  claim every x: Int { result.at(x).equals(written_value(coefficients, x)) }
+
   var divisor = Integer.from_int(1)
   for coefficient in coefficients {
     divisor =
@@ -47,12 +58,107 @@ pub fn Polynomial.new(coefficients: [Fraction]) -> Polynomial {
   }
 
   scaled = coefficients.map(each => each.numerator.mul(exact_quotient(divisor, each.denominator)))
-  over(IntPolynomial.new(scaled.reversed()), divisor)
+  whole = IntPolynomial.new(scaled.reversed())
+  polynomial = over(whole, divisor)
+  prove every i in 0..coefficients.size {
+    scaled[i].value() * coefficients[i].denominator.value()
+      == coefficients[i].numerator.value() * divisor.value()
+  }
+
+  prove every x: Int { polynomial.at(x).equals(written_value(coefficients, x)) } by {
+    scaled_terms_give_written_value(coefficients, scaled.reversed(), divisor.value(), x, 0)
+    formal.from_terms_values(scaled.reversed(), x, 0)
+    rational.equals_is_transitive(
+      polynomial.at(x),
+      Rational { top: whole.at(x), bottom: divisor.value() },
+      written_value(coefficients, x),
+    )
+  }
+
+  polynomial
+}
+
+// `scaled` has the coefficients times `divisor`, with the lowest power first.
+proof fn scaled_terms_give_written_value(
+  coefficients: [Fraction],
+  scaled: [Integer],
+  divisor: Int,
+  x: Int,
+  from: Int,
+) {
+  spec size = coefficients.size
+
+  decreases size - from
+  require divisor != 0, scaled.size == size, 0 <= from <= size
+  require every power in 0..size {
+    Rational { top: scaled[power].value(), bottom: divisor }.equals(
+      coefficients[size - 1 - power].value()
+    )
+  }
+
+  claim Rational { top: formal.from_terms(scaled, from).at(x), bottom: divisor }.equals(
+    written_value(coefficients[..size - from], x)
+  )
+
+  if from < size {
+    scaled_terms_give_written_value(coefficients, scaled, divisor, x, from + 1)
+    prove coefficients[..size - from][..size - from - 1] == coefficients[..size - from - 1]
+    horner_step(
+      formal.from_terms(scaled, from + 1).at(x),
+      scaled[from].value(),
+      divisor,
+      written_value(coefficients[..size - from - 1], x),
+      coefficients[size - 1 - from].value(),
+      x,
+    )
+  }
+}
+
+proof fn horner_step(
+  higher: Int,
+  lowest: Int,
+  divisor: Int,
+  same_higher: Rational,
+  same_lowest: Rational,
+  x: Int,
+) {
+  require Rational { top: higher, bottom: divisor }.equals(same_higher)
+  require Rational { top: lowest, bottom: divisor }.equals(same_lowest)
+  claim Rational { top: lowest + x * higher, bottom: divisor }.equals(
+    same_higher.times(whole_number(x)).plus(same_lowest)
+  )
 }
 
 // The highest power comes first, so [1, 0, -4] is x^2 - 4.
 pub fn Polynomial.from_ints(coefficients: [Int]) -> Polynomial {
-  Polynomial.new(coefficients.map(Fraction.from_int))
+  claim every x: Int {
+    result.at(x).equals(whole_number(written_int_value(coefficients, x)))
+  }
+
+  fractions = coefficients.map(Fraction.from_int)
+  prove every x: Int {
+    written_value(fractions, x) == whole_number(written_int_value(coefficients, x))
+  } by {
+    whole_fractions_give_int_value(fractions, coefficients, x)
+  }
+
+  Polynomial.new(fractions)
+}
+
+// The same as `written_value`, for whole numbers.
+pub spec fn written_int_value(coefficients: [Int], x: Int) -> Int {
+  last = coefficients.last() else return 0
+  written_int_value(coefficients[..coefficients.size - 1], x) * x + last
+}
+
+proof fn whole_fractions_give_int_value(fractions: [Fraction], ints: [Int], x: Int) {
+  require fractions.size == ints.size,
+    every i in 0..ints.size { fractions[i].value() == whole_number(ints[i]) }
+  claim written_value(fractions, x) == whole_number(written_int_value(ints, x))
+
+  if ints.size > 0 {
+    whole_fractions_give_int_value(fractions[..ints.size - 1], ints[..ints.size - 1], x)
+  }
 }
 
 pub fn Polynomial.is_zero(self) -> Bool { @whole.is_zero() }

@@ -74,6 +74,17 @@ pub proof fn times_reciprocal(product: Rational, a: Rational, b: Rational, recip
   }
 }
 
+pub proof fn over_whole_numbers(
+  quotient: Rational,
+  a: Rational,
+  top: Int,
+  b: Rational,
+  bottom: Int,
+) {
+  require a.equals(whole_number(top)), b.equals(whole_number(bottom)), quotient.matches(a.over(b))
+  claim quotient.matches(Rational { top, bottom })
+}
+
 pub proof fn plus_is_associative(a: Rational, b: Rational, c: Rational) {
   claim a.plus(b).plus(c) == a.plus(b.plus(c))
 }
