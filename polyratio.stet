@@ -43,7 +43,16 @@ pub Ratio is Equal
 // The value at x, for claims. It isn't defined at a hole or a pole.
 pub spec fn Ratio.at(self, x: Int) -> Rational { quotient_at(@top, @bottom, @excluded, x) }
 
-// The same, with the holes filled.
+// The same, where x is itself the value of a formula, and so may be a fraction or be undefined.
+spec fn Ratio.at_rational(self, x: Rational) -> Rational {
+  if x.is_defined() and @excluded.at_rational(x).top != 0 {
+    @top.at_rational(x).over(@bottom.at_rational(x))
+  } else {
+    Rational { top: 0, bottom: 0 }
+  }
+}
+
+// The value at x, with the holes filled.
 pub spec fn Ratio.filled_at(self, x: Int) -> Rational {
   Rational { top: @top.at(x), bottom: @bottom.at(x) }
 }

@@ -84,6 +84,16 @@ pub spec fn Formal.times(self, other: Formal) -> Formal {
   other.scaled(lowest).plus(:terms(0, rest.times(other)))
 }
 
+pub spec fn Formal.raised(self, exponent: Int) -> Formal {
+  if exponent <= 0 { constant(1) } else { @times(@raised(exponent - 1)) }
+}
+
+// The numerator that Horner's rule gives with `top / bottom` in place of x.
+pub spec fn Formal.composed(self, top: Formal, bottom: Formal) -> Formal {
+  :terms(lowest, rest) = self else return :zero
+  rest.composed(top, bottom).times(top).plus(bottom.raised(@size()).scaled(lowest))
+}
+
 pub proof fn plus_values(a: Formal, b: Formal, x: Int) {
   about a.plus(b).at(x)
   claim a.plus(b).at(x) == a.at(x) + b.at(x)
@@ -106,6 +116,22 @@ pub proof fn times_values(a: Formal, b: Formal, x: Int) {
     times_values(rest, b, x)
     plus_values(b.scaled(lowest), :terms(0, rest.times(b)), x)
     scaled_values(b, lowest, x)
+  }
+}
+
+pub proof fn raised_values(a: Formal, exponent: Int, x: Int) {
+  claim a.raised(exponent).at(x) == a.at(x).power(exponent)
+
+  if exponent > 0 { raised_values(a, exponent - 1, x) }
+}
+
+pub proof fn composed_values(a: Formal, top: Formal, bottom: Formal, x: Int) {
+  claim a.at_rational(Rational { top: top.at(x), bottom: bottom.at(x) })
+    == Rational { top: a.composed(top, bottom).at(x), bottom: bottom.at(x).power(a.size()) }
+
+  if a is :terms(_, rest) {
+    composed_values(rest, top, bottom, x)
+    raised_values(bottom, a.size(), x)
   }
 }
 

@@ -3,7 +3,7 @@
 part int_polynomial_proof
 
 import big { Integer }
-import ./formal { Formal }
+import ./formal { Formal, Whole }
 import ./fraction { Fraction, lowest_terms }
 import ./integers { exact_quotient, gcd, is_one }
 import ./point { Point, point_at }
@@ -23,8 +23,12 @@ pub spec fn IntPolynomial.term(self, power: Int) -> Int { term(@coefficients, po
 // polynomials that agree there are the same.
 pub spec fn IntPolynomial.at(self, x: Int) -> Int { value_at(@coefficients, x) }
 
+pub spec fn IntPolynomial.at_rational(self, x: Rational) -> Rational {
+  sums.horner(@coefficients, x, 0)
+}
+
 pub spec fn IntPolynomial.at_fraction(self, point: Fraction) -> Rational {
-  sums.horner(@coefficients, point.value(), 0)
+  @at_rational(point.value())
 }
 
 pub spec fn IntPolynomial.has_root(self, point: Fraction) -> Bool { @at_fraction(point).top == 0 }
@@ -36,6 +40,18 @@ pub spec fn IntPolynomial.is_zero_at(self, z: Point) -> Bool {
   opaque
 
   z.is_root_of(@formal())
+}
+
+// True if this is zero at the number `top(z) / bottom(z)`, provided that `bottom(z)` isn't 0.
+pub spec fn IntPolynomial.is_zero_at_quotient(
+  self,
+  top: IntPolynomial,
+  bottom: IntPolynomial,
+  z: Point,
+) -> Bool {
+  opaque
+
+  z.is_root_of(@formal().composed(top.formal(), bottom.formal()))
 }
 
 pub fn IntPolynomial.new(take coefficients: List<Integer>) -> IntPolynomial {
@@ -204,11 +220,17 @@ pub fn IntPolynomial.mul(self, other: IntPolynomial) -> IntPolynomial {
 
 pub fn IntPolynomial.pow(self, exponent: Size) -> IntPolynomial {
   claim every x: Int { result.at(x) == @at(x).power(exponent) }
+  claim every z: Point { result.is_zero_at(z) == (@is_zero_at(z) and exponent > 0) }
 
   var total = IntPolynomial.one(), square = self, left = exponent
   while left > 0 {
     invariant every x: Int {
       total.at(x) * square.at(x).power(left) == @at(x).power(exponent)
+    }
+
+    invariant every z: Point {
+      (total.is_zero_at(z) or (square.is_zero_at(z) and left > 0))
+        == (@is_zero_at(z) and exponent > 0)
     }
 
     prove every x: Int {
@@ -352,11 +374,60 @@ pub fn IntPolynomial.substitute(
   degree: Size,
 ) -> IntPolynomial {
   require @degree() <= degree
+  claim every x: Int {
+    if bottom.at(x) != 0 {
+      Rational { top: result.at(x), bottom: bottom.at(x).power(degree) }.equals(
+        @at_rational(Rational { top: top.at(x), bottom: bottom.at(x) })
+      )
+    }
+  } by {
+    whole = Whole { value: x }
+    prove is_substituted(self, top, bottom, result, degree, 0, whole.value)
+    sums.power_is_zero(bottom.at(x), degree)
+  }
+
+  claim every z: Point {
+    if not bottom.is_zero_at(z) { result.is_zero_at(z) == @is_zero_at_quotient(top, bottom, z) }
+  } by {
+    substituted_roots(self, top, bottom, result, degree, z)
+  }
 
   var total = IntPolynomial.constant(@coefficient(degree)), scale = IntPolynomial.one()
+  prove every x: Whole {
+    scale.at(x.value) == 1 and total.at(x.value) == @term(degree)
+  } by {
+    constant_at(scale, 1, x)
+    constant_at(total, @term(degree), x)
+  }
+
   for power in reverse 0..degree {
+    invariant every x: Whole {
+      scale.at(x.value) == bottom.at(x.value).power(degree - power)
+    }
+
+    invariant every x: Whole {
+      is_substituted(self, top, bottom, total, degree, power, x.value)
+    }
+
+    spec (scale_before, total_before) = (scale, total)
     scale = scale.mul(bottom)
     total = total.mul(top).add_multiple(scale, @coefficient(power))
+    prove every x: Int {
+      total.at(x) == total_before.at(x) * top.at(x) + @term(power) * scale.at(x)
+    }
+
+    prove every x: Whole {
+      scale.at(x.value) == bottom.at(x.value).power(degree - power)
+    } by {
+      product_and_multiple_at(scale, scale_before, bottom, 0, bottom, x)
+    }
+
+    prove every x: Whole {
+      is_substituted(self, top, bottom, total, degree, power, x.value)
+    } by {
+      product_and_multiple_at(total, total_before, top, @term(power), scale, x)
+      next_term_is_substituted(self, top, bottom, total_before, total, degree, power, x.value)
+    }
   }
 
   total

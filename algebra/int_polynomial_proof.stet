@@ -140,3 +140,113 @@ pub proof fn roots_are_kept(
     repeated_roots.root_is_kept(a.formal(), kept.formal(), rest.formal(), z)
   }
 }
+
+// The next two carry a fact from every Int to every integer. A formula for a substitution can have
+// more terms than there are Ints, so agreeing with it at those wouldn't be enough.
+proof fn constant_at(a: IntPolynomial, value: Int, x: Whole) {
+  require every y: Int { a.at(y) == value }
+  claim a.at(x.value) == value
+
+  equals_formal(a, formal.constant(value))
+  formal_values(a, x.value)
+}
+
+proof fn product_and_multiple_at(
+  total: IntPolynomial,
+  a: IntPolynomial,
+  b: IntPolynomial,
+  factor: Int,
+  c: IntPolynomial,
+  x: Whole,
+) {
+  require every y: Int { total.at(y) == a.at(y) * b.at(y) + factor * c.at(y) }
+  claim total.at(x.value) == a.at(x.value) * b.at(x.value) + factor * c.at(x.value)
+
+  formula = a.formal().times(b.formal()).plus(c.formal().scaled(factor))
+  prove every y: Whole {
+    formula.at(y.value) == a.at(y.value) * b.at(y.value) + factor * c.at(y.value)
+  } by {
+    formal_values(a, y.value)
+    formal_values(b, y.value)
+    formal_values(c, y.value)
+  }
+
+  prove every y: Int { total.at(y) == formula.at(y) } by {
+    whole = Whole { value: y }
+    prove formula.at(whole.value) == a.at(y) * b.at(y) + factor * c.at(y)
+  }
+
+  equals_formal(total, formula)
+  formal_values(total, x.value)
+}
+
+// At x, `total / bottom^(degree - from)` is what Horner's rule makes of a's terms from x^from up.
+spec fn is_substituted(
+  a: IntPolynomial,
+  top: IntPolynomial,
+  bottom: IntPolynomial,
+  total: IntPolynomial,
+  degree: Int,
+  from: Int,
+  x: Int,
+) -> Bool {
+  value = sums.horner(a.coefficients, Rational { top: top.at(x), bottom: bottom.at(x) }, from)
+  total.at(x) * value.bottom == value.top * bottom.at(x).power(degree - from)
+}
+
+proof fn next_term_is_substituted(
+  a: IntPolynomial,
+  top: IntPolynomial,
+  bottom: IntPolynomial,
+  before: IntPolynomial,
+  after: IntPolynomial,
+  degree: Int,
+  power: Int,
+  x: Int,
+) {
+  require 0 <= power < degree, is_substituted(a, top, bottom, before, degree, power + 1, x)
+  require after.at(x)
+    == before.at(x) * top.at(x) + a.term(power) * bottom.at(x).power(degree - power)
+  claim is_substituted(a, top, bottom, after, degree, power, x)
+
+  prove bottom.at(x).power(degree - power) == bottom.at(x) * bottom.at(x).power(degree - power - 1)
+}
+
+proof fn substituted_roots(
+  a: IntPolynomial,
+  top: IntPolynomial,
+  bottom: IntPolynomial,
+  total: IntPolynomial,
+  degree: Int,
+  z: Point,
+) {
+  require every x: Whole { is_substituted(a, top, bottom, total, degree, 0, x.value) }
+  require not bottom.is_zero_at(z)
+  claim total.is_zero_at(z) == a.is_zero_at_quotient(top, bottom, z)
+
+  composed = a.formal().composed(top.formal(), bottom.formal())
+  (own_scale, composed_scale) =
+    (bottom.formal().raised(degree), bottom.formal().raised(a.formal().size()))
+  both = composed.times(own_scale)
+  prove every x: Whole {
+    both.at(x.value) == total.formal().at(x.value) * composed_scale.at(x.value)
+  } by {
+    prove is_substituted(a, top, bottom, total, degree, 0, x.value)
+    formal_values(top, x.value)
+    formal_values(bottom, x.value)
+    formal_values(total, x.value)
+    formal.raised_values(bottom.formal(), degree, x.value)
+    formal.raised_values(bottom.formal(), a.formal().size(), x.value)
+    formal.composed_values(a.formal(), top.formal(), bottom.formal(), x.value)
+    formal.from_terms_is_horner(
+      a.coefficients,
+      Rational { top: top.at(x.value), bottom: bottom.at(x.value) },
+      0,
+    )
+  }
+
+  point.product_roots(both, composed, own_scale, z)
+  point.product_roots(both, total.formal(), composed_scale, z)
+  point.raised_roots(bottom.formal(), degree, z)
+  point.raised_roots(bottom.formal(), a.formal().size(), z)
+}

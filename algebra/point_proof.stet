@@ -58,6 +58,17 @@ pub proof fn product_roots(product: Formal, a: Formal, b: Formal, point: Point) 
   prime_divides_a_factor(point.minimal, Pair { a, b })
 }
 
+pub proof fn raised_roots(a: Formal, exponent: Int, point: Point) {
+  claim point.is_root_of(a.raised(exponent)) == (point.is_root_of(a) and exponent > 0)
+
+  if exponent > 0 {
+    raised_roots(a, exponent - 1, point)
+    product_roots(a.times(a.raised(exponent - 1)), a, a.raised(exponent - 1), point)
+  } else {
+    constant_roots(constant(1), 1, point)
+  }
+}
+
 proof fn prime_divides_a_factor(minimal: Formal, pair: Pair) {
   require is_prime(minimal)
   claim if divides(minimal, pair.a.times(pair.b)) {

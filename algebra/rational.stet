@@ -29,6 +29,14 @@ pub spec fn Rational.over(self, other: Rational) -> Rational {
   }
 }
 
+// Even with an exponent of 0, this is only a number if the base is.
+pub spec fn Rational.raised(self, exponent: Int) -> Rational {
+  Rational {
+    top: @top.power(exponent),
+    bottom: if @is_defined() { @bottom.power(exponent) } else { 0 },
+  }
+}
+
 pub spec fn whole_number(n: Int) -> Rational { Rational { top: n, bottom: 1 } }
 
 // True if this is the number that the formula gives, or if the formula gives none.
@@ -83,6 +91,12 @@ pub proof fn over_whole_numbers(
 ) {
   require a.equals(whole_number(top)), b.equals(whole_number(bottom)), quotient.matches(a.over(b))
   claim quotient.matches(Rational { top, bottom })
+}
+
+pub proof fn same_scale_cancels(top: Int, bottom: Int, scale: Int, a: Rational, b: Rational) {
+  require Rational { top, bottom: scale }.equals(a),
+    Rational { top: bottom, bottom: scale }.equals(b)
+  claim Rational { top, bottom }.matches(a.over(b))
 }
 
 pub proof fn plus_is_associative(a: Rational, b: Rational, c: Rational) {

@@ -99,6 +99,12 @@ pub proof fn power_by_squaring(base: Int, exponent: Int) {
   power_of_sum(base, exponent / 2, exponent / 2)
 }
 
+pub proof fn power_is_zero(base: Int, exponent: Int) {
+  claim (base.power(exponent) == 0) == (base == 0 and exponent > 0)
+
+  if exponent > 0 { power_is_zero(base, exponent - 1) }
+}
+
 // The value at a rational point, by Horner's rule, of the terms from x^from up, divided by x^from.
 pub spec fn horner(coefficients: [Integer], point: Rational, from: Int) -> Rational {
   decreases coefficients.size - from

@@ -77,6 +77,12 @@ pub fn Ratio.div(self, other: Ratio) -> Ratio fails DivisionByZero {
 
 // For a negative power, raise the reciprocal.
 pub fn Ratio.pow(self, exponent: Size) -> Ratio {
+  claim every x: Int { result.at(x).matches(@at(x).raised(exponent)) } by {
+    sums.power_is_zero(@bottom.at(x), exponent)
+  }
+
+  claim every z: Point { result.is_defined_at(z) == @is_defined_at(z) }
+
   if exponent == 0 { return cancel(@bottom, @bottom, @excluded) }
 
   // Powers of polynomials with no common factor have none either.
@@ -86,12 +92,57 @@ pub fn Ratio.pow(self, exponent: Size) -> Ratio {
 // Puts `inner` in place of the variable. It fails if `inner` is a constant at which this ratio has
 // a pole or a hole, since the result would be defined nowhere.
 pub fn Ratio.substitute(self, inner: Ratio) -> Ratio fails DivisionByZero {
+  claim fails == every x: Int { not @at_rational(inner.at(x)).is_defined() }
+  claim if succeeds {
+    every x: Int { result.at(x).matches(@at_rational(inner.at(x))) }
+  }
+
+  claim if succeeds {
+    every z: Point {
+      result.is_defined_at(z)
+        == (inner.is_defined_at(z)
+          and not @bottom.is_zero_at_quotient(inner.top, inner.bottom, z)
+          and not @excluded.is_zero_at_quotient(inner.top, inner.bottom, z))
+    }
+  }
+
   degree = max(@top.degree(), @bottom.degree())
   top = @top.substitute(inner.top, inner.bottom, degree)
   bottom = @bottom.substitute(inner.top, inner.bottom, degree)
   reaches_hole = @excluded.substitute(inner.top, inner.bottom, @excluded.degree())
-  if bottom.is_zero() or reaches_hole.is_zero() { fail DivisionByZero {} }
-  cancel(top, bottom, reaches_hole.mul(inner.bottom).mul(inner.excluded))
+  prove every x: Int {
+    if inner.at(x).is_defined() {
+      quotient_at(top, bottom, reaches_hole, x).matches(@at_rational(inner.at(x)))
+    }
+  } by {
+    rational.same_scale_cancels(
+      top.at(x),
+      bottom.at(x),
+      inner.bottom.at(x).power(degree),
+      @top.at_rational(inner.at(x)),
+      @bottom.at_rational(inner.at(x)),
+    )
+    prove (reaches_hole.at(x) == 0) == (@excluded.at_rational(inner.at(x)).top == 0)
+  }
+
+  if bottom.is_zero() or reaches_hole.is_zero() {
+    prove every x: Int { not @at_rational(inner.at(x)).is_defined() } by {
+      prove bottom.at(x) == 0 or reaches_hole.at(x) == 0
+    }
+
+    fail DivisionByZero {}
+  }
+
+  excluded = reaches_hole.mul(inner.bottom).mul(inner.excluded)
+  prove every x: Int {
+    quotient_at(top, bottom, excluded, x).matches(@at_rational(inner.at(x)))
+  } by {
+    prove (excluded.at(x) == 0) == (reaches_hole.at(x) == 0 or not inner.at(x).is_defined())
+  }
+
+  composed = cancel(top, bottom, excluded)
+  proof is_defined_somewhere(composed)
+  composed
 }
 
 // Whether the signal that's fed back is subtracted from the input or added to it.
