@@ -2,6 +2,7 @@
 part routh_proof
 
 import big { Integer }
+import ./formal { Whole }
 import ./int_polynomial { IntPolynomial }
 
 // Returns true if every root has a negative real part.
@@ -21,18 +22,15 @@ pub fn is_stable(polynomial: IntPolynomial) -> Bool {
   // A new row is a multiple of the number that led the row three above it, unless that's the top
   // row. Dividing by it keeps the numbers from doubling in length at each step.
   var divisor = Integer.from_int(1)
-  prove every point: UnstablePoint {
-    if is_root(polynomial, point) { rows_are_opposed(upper, lower, degree, point) }
-  } by {
-    first_rows_are_opposed(polynomial, upper, lower, polynomial.content().value(), point)
+  spec count = polynomial.coefficients.size
+  prove if rows_are_clear(upper, lower, count) { has_no_unstable_root(polynomial) } by {
+    first_rows_decide(polynomial, upper, lower, polynomial.content().value())
   }
 
   for power in reverse 0..degree {
     invariant is_row(upper, power) and is_row(lower, power - 1)
     invariant upper.term(power) > 0 and divisor.value() > 0
-    invariant every point: UnstablePoint {
-      if is_root(polynomial, point) { rows_are_opposed(upper, lower, power, point) }
-    }
+    invariant if rows_are_clear(upper, lower, count) { has_no_unstable_root(polynomial) }
 
     pivot = lower.coefficient(power)
     if pivot.sign() <= 0 { return false }
@@ -47,12 +45,10 @@ pub fn is_stable(polynomial: IntPolynomial) -> Bool {
       divisor: divisor.value(),
     }
 
-    prove every i in 0..=power + 1 { step.holds_for(i) }
+    prove every i in 0..count { step.holds_for(i) }
     prove is_row(next, power - 1)
-    prove every point: UnstablePoint {
-      if is_root(polynomial, point) { rows_are_opposed(lower, next, power, point) }
-    } by {
-      step_keeps_rows_opposed(step, power + 1, point)
+    prove if rows_are_clear(lower, next, count) { rows_are_clear(upper, lower, count) } by {
+      step_keeps_rows_clear(step, count)
     }
 
     if power + 1 < degree { divisor = above }
@@ -60,10 +56,7 @@ pub fn is_stable(polynomial: IntPolynomial) -> Bool {
     lower = next
   }
 
-  prove every point: UnstablePoint { not is_root(polynomial, point) } by {
-    last_rows_are_not_opposed(upper, lower, point)
-  }
-
+  proof last_rows_are_clear(upper, lower, count)
   true
 }
 

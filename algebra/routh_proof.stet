@@ -1,13 +1,12 @@
 // Why Routh's test never passes a polynomial that has a root on or right of the imaginary axis.
 //
-// At such a root the first two rows add up to zero, so as complex numbers they point against each
-// other, or are both zero. Each step with a positive pivot keeps that so. But the last two rows are
-// a positive number and zero.
+// At any point there, the last two rows are a positive number and zero. So as complex numbers they
+// don't point against each other, and aren't both small. Going back up the table, each step with a
+// positive pivot keeps that so. The polynomial is the sum of the first two, so it isn't small
+// either.
 part of routh
 
 spec data Complex { real: Int, imaginary: Int }
-
-spec fn Complex.is_zero(self) -> Bool { @real == 0 and @imaginary == 0 }
 
 spec fn Complex.plus(self, other: Complex) -> Complex {
   Complex { real: @real + other.real, imaginary: @imaginary + other.imaginary }
@@ -32,6 +31,9 @@ spec fn Complex.dot(self, other: Complex) -> Int {
   @real * other.real + @imaginary * other.imaginary
 }
 
+// The square of the distance from 0.
+spec fn Complex.norm(self) -> Int { @dot(self) }
+
 // The number `top / bottom`, whose real part isn't negative.
 spec data UnstablePoint { top: Complex, bottom: Int } where top.real >= 0 and bottom > 0
 
@@ -42,26 +44,72 @@ spec fn scaled_value(row: IntPolynomial, point: UnstablePoint, count: Int) -> Co
   scaled_value(row, point, count - 1).scaled(point.bottom).plus(last)
 }
 
-spec fn is_root(polynomial: IntPolynomial, point: UnstablePoint) -> Bool {
-  scaled_value(polynomial, point, polynomial.coefficients.size).is_zero()
-}
-
+// A proof has no irrational numbers, so this says that at the points a + bi with fractions a >= 0
+// and b, the square of the value is never less than some 1 / margin. That rules out every complex
+// root on or right of the axis, since such points come as near to one as you like.
 pub spec fn has_no_unstable_root(polynomial: IntPolynomial) -> Bool {
-  every point: UnstablePoint { not is_root(polynomial, point) }
+  opaque
+
+  any margin: Whole { has_margin(polynomial, margin.value) }
 }
 
-spec fn are_opposed(a: Complex, b: Complex) -> Bool {
-  a.dot(b) < 0 or (a.is_zero() and b.is_zero())
+spec fn has_margin(polynomial: IntPolynomial, margin: Int) -> Bool {
+  count = polynomial.coefficients.size
+  every point: UnstablePoint {
+    margin * scaled_value(polynomial, point, count).norm() >= unit(point, count)
+  }
 }
 
-// `degree` is that of the upper row.
-spec fn rows_are_opposed(
+// The norm that `scaled_value` gives a value of 1.
+spec fn unit(point: UnstablePoint, count: Int) -> Int {
+  claim result > 0
+
+  point.bottom.power(count - 1) * point.bottom.power(count - 1)
+}
+
+// What holds of the values of two rows, one above the other. The last part says that the lower one
+// is the smaller far from the origin, which is what lets one margin serve for every point.
+spec fn are_clear(
+  upper: Complex,
+  lower: Complex,
+  point: UnstablePoint,
+  one: Int,
+  margin: Int,
+) -> Bool {
+  total = upper.norm() + lower.norm()
+  upper.dot(lower) >= 0
+    and margin * total >= one
+    and point.top.norm() * lower.norm() <= margin * (point.bottom * point.bottom) * total
+}
+
+spec fn rows_have_margin(
   upper: IntPolynomial,
   lower: IntPolynomial,
-  degree: Int,
-  point: UnstablePoint,
+  count: Int,
+  margin: Int,
 ) -> Bool {
-  are_opposed(scaled_value(upper, point, degree + 1), scaled_value(lower, point, degree))
+  margin > 0 and every point: UnstablePoint {
+    are_clear(
+      scaled_value(upper, point, count),
+      scaled_value(lower, point, count),
+      point,
+      unit(point, count),
+      margin,
+    )
+  }
+}
+
+spec fn rows_are_clear(upper: IntPolynomial, lower: IntPolynomial, count: Int) -> Bool {
+  opaque
+
+  any margin: Whole { rows_have_margin(upper, lower, count, margin.value) }
+}
+
+proof fn rows_are_clear_by(upper: IntPolynomial, lower: IntPolynomial, count: Int, margin: Whole) {
+  require rows_have_margin(upper, lower, count, margin.value)
+  claim rows_are_clear(upper, lower, count)
+
+  unfold rows_are_clear(upper, lower, count)
 }
 
 // A row has only the powers `degree`, `degree - 2` and so on.
@@ -71,36 +119,60 @@ spec fn is_row(row: IntPolynomial, degree: Int) -> Bool {
   }
 }
 
-proof fn first_rows_are_opposed(
+proof fn first_rows_decide(
   polynomial: IntPolynomial,
   upper: IntPolynomial,
   lower: IntPolynomial,
   factor: Int,
-  point: UnstablePoint,
 ) {
-  require not polynomial.is_zero(), is_root(polynomial, point), factor != 0
-  require lower.term(polynomial.degree()) == 0
-  require every power in 0..polynomial.coefficients.size {
+  spec count = polynomial.coefficients.size
+
+  require factor != 0, rows_are_clear(upper, lower, count)
+  require every power in 0..count {
     polynomial.term(power) == factor * (upper.term(power) + lower.term(power))
   }
 
-  claim rows_are_opposed(upper, lower, polynomial.degree(), point)
+  claim has_no_unstable_root(polynomial)
 
-  degree = polynomial.degree()
-  rows_add_up(polynomial, upper, lower, factor, point, degree + 1)
-  opposites(
-    scaled_value(upper, point, degree + 1),
-    scaled_value(lower, point, degree),
-    point.bottom,
-    factor,
-  )
+  unfold rows_are_clear(upper, lower, count)
+  unfold has_no_unstable_root(polynomial)
+  prove every margin: Whole {
+    if rows_have_margin(upper, lower, count, margin.value) { has_margin(polynomial, margin.value) }
+  } by {
+    prove every point: UnstablePoint {
+      margin.value * scaled_value(polynomial, point, count).norm() >= unit(point, count)
+    } by {
+      rows_add_up(polynomial, upper, lower, factor, point, count)
+      sum_is_not_small(
+        scaled_value(upper, point, count),
+        scaled_value(lower, point, count),
+        factor,
+        margin.value,
+        unit(point, count),
+      )
+    }
+  }
 }
 
-proof fn opposites(a: Complex, b: Complex, weight: Int, factor: Int) {
-  require weight > 0, factor != 0, a.plus(b.scaled(weight)).scaled(factor).is_zero()
-  claim are_opposed(a, b)
+proof fn sum_is_not_small(a: Complex, b: Complex, factor: Int, margin: Int, one: Int) {
+  require factor != 0, margin > 0, a.dot(b) >= 0, margin * (a.norm() + b.norm()) >= one
+  claim margin * a.plus(b).scaled(factor).norm() >= one
 
-  prove a.plus(b.scaled(weight)).is_zero()
+  prove a.plus(b).norm() >= a.norm() + b.norm()
+  prove a.plus(b).scaled(factor).norm() == factor * factor * a.plus(b).norm()
+
+  grows(a.plus(b).norm(), factor * factor)
+  scale_both(a.norm() + b.norm(), a.plus(b).scaled(factor).norm(), margin)
+}
+
+proof fn grows(a: Int, factor: Int) {
+  require a >= 0, factor >= 1
+  claim a <= factor * a
+}
+
+proof fn scale_both(a: Int, b: Int, factor: Int) {
+  require a <= b, factor >= 0
+  claim factor * a <= factor * b
 }
 
 proof fn rows_add_up(
@@ -147,59 +219,251 @@ proof fn step_at_point(step: Step, point: UnstablePoint, count: Int) {
 
   prove step.holds_for(count)
 
-  if count > 0 { step_at_point(step, point, count - 1) }
+  if count > 0 {
+    step_at_point(step, point, count - 1)
+    step_at_next_term(
+      step,
+      point,
+      scaled_value(step.upper, point, count),
+      scaled_value(step.lower, point, count - 1),
+      scaled_value(step.next, point, count),
+      point.top.power(count - 1),
+      count,
+    )
+  }
 }
 
-proof fn step_keeps_rows_opposed(step: Step, degree: Int, point: UnstablePoint) {
-  require degree >= 1, step.pivot > 0, step.above > 0, step.divisor > 0
-  require every power in 0..=degree { step.holds_for(power) }
-  require step.next.term(degree) == 0, step.next.term(degree - 1) == 0
-  require rows_are_opposed(step.upper, step.lower, degree, point)
-  claim rows_are_opposed(step.lower, step.next, degree - 1, point)
-
-  step_at_point(step, point, degree)
-  upper = scaled_value(step.upper, point, degree + 1)
-  lower = scaled_value(step.lower, point, degree)
-  next = scaled_value(step.next, point, degree - 1)
-  prove scaled_value(step.next, point, degree) == next.scaled(point.bottom)
-  prove scaled_value(step.next, point, degree + 1) == next.scaled(point.bottom).scaled(point.bottom)
-  stays_opposed(
-    upper,
-    lower,
-    next,
-    point.top,
-    step.pivot,
-    step.above,
-    point.bottom * point.bottom * step.divisor,
-  )
-}
-
-proof fn stays_opposed(
+proof fn step_at_next_term(
+  step: Step,
+  point: UnstablePoint,
   upper: Complex,
   lower: Complex,
   next: Complex,
-  z: Complex,
-  pivot: Int,
-  above: Int,
-  weight: Int,
+  raised: Complex,
+  power: Int,
 ) {
-  require pivot > 0, above > 0, weight > 0, z.real >= 0, are_opposed(upper, lower)
-  require next.scaled(weight) == upper.scaled(pivot).plus(z.times(lower).scaled(-above))
-  claim are_opposed(lower, next)
+  spec higher = point.top.times(raised)
 
-  prove weight * lower.dot(next) == pivot * upper.dot(lower) - above * z.real * lower.dot(lower)
+  require step.holds_for(power)
+  require next.scaled(step.divisor)
+    == upper.scaled(step.pivot).plus(point.top.times(lower).scaled(-step.above))
+
+  claim next.scaled(point.bottom).plus(higher.scaled(step.next.term(power))).scaled(step.divisor)
+    == upper.scaled(point.bottom)
+      .plus(higher.scaled(step.upper.term(power)))
+      .scaled(step.pivot)
+      .plus(
+        point.top.times(lower.scaled(point.bottom).plus(raised.scaled(step.lower.term(power - 1))))
+          .scaled(-step.above)
+      )
+
+  prove next.scaled(step.divisor).scaled(point.bottom)
+    == upper.scaled(step.pivot)
+      .plus(point.top.times(lower).scaled(-step.above))
+      .scaled(point.bottom)
+  prove higher.scaled(step.divisor * step.next.term(power))
+    == higher.scaled(step.pivot * step.upper.term(power) - step.above * step.lower.term(power - 1))
 }
 
-proof fn last_rows_are_not_opposed(
-  upper: IntPolynomial,
-  lower: IntPolynomial,
+// The norms of the lower two rows add up to at most this many times those of the upper two.
+spec fn Step.growth(self, margin: Int) -> Int {
+  1 + 2 * @pivot * @pivot + 4 * @above * @above * margin
+}
+
+// The margin of the upper two rows, given that of the lower two.
+spec fn Step.margin_above(self, margin: Int) -> Int {
+  (margin + 2 * @divisor * @divisor) * @growth(margin) + 2 * @pivot * @pivot
+}
+
+proof fn step_keeps_rows_clear(step: Step, count: Int) {
+  require count >= 1, step.pivot > 0, step.above > 0, step.divisor > 0
+  require every power in 0..count { step.holds_for(power) }
+  require step.lower.term(count - 1) == 0, rows_are_clear(step.lower, step.next, count)
+  claim rows_are_clear(step.upper, step.lower, count)
+
+  unfold rows_are_clear(step.lower, step.next, count)
+  prove every margin: Whole {
+    if rows_have_margin(step.lower, step.next, count, margin.value) {
+      rows_are_clear(step.upper, step.lower, count)
+    }
+  } by {
+    above = Whole { value: step.margin_above(margin.value) }
+    prove every point: UnstablePoint {
+      are_clear(
+        scaled_value(step.upper, point, count),
+        scaled_value(step.lower, point, count),
+        point,
+        unit(point, count),
+        above.value,
+      )
+    } by {
+      step_at_point(step, point, count - 1)
+      lower = scaled_value(step.lower, point, count - 1)
+      prove scaled_value(step.lower, point, count) == lower.scaled(point.bottom)
+      stays_clear(
+        step,
+        scaled_value(step.upper, point, count),
+        lower,
+        scaled_value(step.next, point, count),
+        point,
+        unit(point, count),
+        margin.value,
+      )
+    }
+
+    rows_are_clear_by(step.upper, step.lower, count, above)
+  }
+}
+
+// The lower row's value is `short * point.bottom`.
+proof fn stays_clear(
+  step: Step,
+  upper: Complex,
+  short: Complex,
+  next: Complex,
   point: UnstablePoint,
+  one: Int,
+  margin: Int,
 ) {
-  require upper.term(0) > 0
-  claim not rows_are_opposed(upper, lower, 0, point)
+  spec lower = short.scaled(point.bottom)
+
+  require step.pivot > 0, step.above > 0, step.divisor > 0, margin > 0
+  require next.scaled(step.divisor)
+    == upper.scaled(step.pivot).plus(point.top.times(short).scaled(-step.above))
+  require are_clear(lower, next, point, one, margin)
+
+  claim are_clear(upper, lower, point, one, step.margin_above(margin))
+
+  prove step.pivot * upper.dot(lower)
+    == step.divisor * lower.dot(next) + step.above * point.top.real * point.bottom * short.norm()
+  prove step.above * point.top.real * point.bottom * short.norm() >= 0
+  prove upper.dot(lower) >= 0
+  shifted = point.top.times(short)
+  norms_of_a_difference(upper, step.pivot, shifted, step.above, next, step.divisor)
+  norms = Norms {
+    upper: upper.norm(),
+    lower: lower.norm(),
+    next: next.norm(),
+    shifted: shifted.norm(),
+    top: point.top.norm(),
+    bottom: point.bottom * point.bottom,
+  }
+
+  prove norms.bottom * norms.shifted == norms.top * norms.lower
+  lower_rows_are_bounded(step, norms, margin)
+  margin_carries_up(step, norms, one, margin)
 }
 
-// A check on the definitions above: they do find a root of x^2 + n^2, even if n is beyond an Int.
+proof fn norms_of_a_difference(a: Complex, p: Int, b: Complex, q: Int, c: Complex, r: Int) {
+  require c.scaled(r) == a.scaled(p).plus(b.scaled(-q))
+  claim r * r * c.norm() <= 2 * p * p * a.norm() + 2 * q * q * b.norm()
+  claim q * q * b.norm() <= 2 * p * p * a.norm() + 2 * r * r * c.norm()
+
+  norm_of_a_sum(a.scaled(p), b.scaled(-q))
+  prove b.scaled(q) == a.scaled(p).plus(c.scaled(-r))
+  norm_of_a_sum(a.scaled(p), c.scaled(-r))
+  prove c.scaled(r).norm() == a.scaled(p).plus(b.scaled(-q)).norm()
+  prove b.scaled(q).norm() == a.scaled(p).plus(c.scaled(-r)).norm()
+}
+
+proof fn norm_of_a_sum(a: Complex, b: Complex) {
+  claim a.plus(b).norm() <= 2 * a.norm() + 2 * b.norm()
+
+  is_square(a.real - b.real)
+  is_square(a.imaginary - b.imaginary)
+}
+
+proof fn is_square(a: Int) { claim a * a >= 0 }
+
+// The norms of three rows at a point, of x times the lower one, and of the point's own two parts.
+spec data Norms { upper: Int, lower: Int, next: Int, shifted: Int, top: Int, bottom: Int }
+  where upper >= 0 and lower >= 0 and next >= 0 and shifted >= 0 and top >= 0 and bottom > 0
+
+proof fn lower_rows_are_bounded(step: Step, norms: Norms, margin: Int) {
+  spec (upper, lower, next) = (norms.upper, norms.lower, norms.next)
+  spec (shifted, top, bottom) = (norms.shifted, norms.top, norms.bottom)
+
+  require margin > 0, step.divisor > 0, bottom * shifted == top * lower
+  require step.divisor * step.divisor * next
+    <= 2 * step.pivot * step.pivot * upper + 2 * step.above * step.above * shifted
+  require top * next <= margin * bottom * (lower + next)
+
+  claim lower + next <= step.growth(margin) * (upper + lower)
+
+  if top >= 2 * margin * bottom {
+    // Far from the origin, the next row is the smaller.
+    scale_both(2 * margin * bottom, top, next)
+    prove margin * bottom * next <= margin * bottom * lower
+    prove next <= lower
+  } else {
+    // Near it, multiplying by x can't add much.
+    scale_both(top, 2 * margin * bottom, lower)
+    prove shifted <= 2 * margin * lower
+    scale_both(shifted, 2 * margin * lower, 2 * step.above * step.above)
+    grows(next, step.divisor * step.divisor)
+  }
+}
+
+proof fn margin_carries_up(step: Step, norms: Norms, one: Int, margin: Int) {
+  spec (upper, lower, next) = (norms.upper, norms.lower, norms.next)
+  spec (shifted, top, bottom) = (norms.shifted, norms.top, norms.bottom)
+
+  require margin > 0, step.above > 0, bottom * shifted == top * lower
+  require step.above * step.above * shifted
+    <= 2 * step.pivot * step.pivot * upper + 2 * step.divisor * step.divisor * next
+  require lower + next <= step.growth(margin) * (upper + lower), margin * (lower + next) >= one
+
+  claim step.margin_above(margin) * (upper + lower) >= one
+  claim top * lower <= step.margin_above(margin) * bottom * (upper + lower)
+
+  bound = step.growth(margin) * (upper + lower)
+  scale_both(lower + next, bound, margin)
+  scale_both(0, bound, margin)
+  scale_both(0, bound, 2 * step.divisor * step.divisor)
+  scale_both(next, bound, 2 * step.divisor * step.divisor)
+  grows(shifted, step.above * step.above)
+  scale_both(shifted, step.margin_above(margin) * (upper + lower), bottom)
+}
+
+proof fn last_rows_are_clear(upper: IntPolynomial, lower: IntPolynomial, count: Int) {
+  require count >= 1, upper.term(0) > 0, is_row(upper, 0), is_row(lower, -1)
+  claim rows_are_clear(upper, lower, count)
+
+  prove every point: UnstablePoint {
+    are_clear(
+      scaled_value(upper, point, count),
+      scaled_value(lower, point, count),
+      point,
+      unit(point, count),
+      1,
+    )
+  } by {
+    constant_at_point(upper, point, count)
+    constant_at_point(lower, point, count)
+    grows(unit(point, count), upper.term(0) * upper.term(0))
+  }
+
+  rows_are_clear_by(upper, lower, count, Whole { value: 1 })
+}
+
+proof fn constant_at_point(row: IntPolynomial, point: UnstablePoint, count: Int) {
+  require count >= 1, every power in 1..count { row.term(power) == 0 }
+  claim scaled_value(row, point, count)
+    == Complex { real: row.term(0) * point.bottom.power(count - 1), imaginary: 0 }
+
+  if count > 1 { constant_at_point(row, point, count - 1) }
+}
+
+// The rest are checks on the definition of `has_no_unstable_root`. It finds a root that's exactly
+// at one of the points.
+proof fn a_root_is_unstable(polynomial: IntPolynomial, point: UnstablePoint) {
+  require scaled_value(polynomial, point, polynomial.coefficients.size).norm() == 0
+  claim not has_no_unstable_root(polynomial)
+
+  unfold has_no_unstable_root(polynomial)
+}
+
+// So it finds a root of x^2 + n^2, even if n is beyond an Int.
 pub proof fn a_root_on_the_axis_is_unstable(polynomial: IntPolynomial, n: Integer) {
   require polynomial.degree() == 2, n.value() > 1 << 64
   require polynomial.term(2) == 1,
@@ -210,5 +474,43 @@ pub proof fn a_root_on_the_axis_is_unstable(polynomial: IntPolynomial, n: Intege
   point = UnstablePoint { top: Complex { real: 0, imaginary: n.value() }, bottom: 1 }
   prove point.top.power(2) == point.top.times(point.top)
   prove scaled_value(polynomial, point, 2) == Complex { real: polynomial.term(0), imaginary: 0 }
-  prove is_root(polynomial, point)
+  prove scaled_value(polynomial, point, 3).norm() == 0
+  a_root_is_unstable(polynomial, point)
+}
+
+// It also finds ±i√2, which aren't among the points, as roots of x^2 + 2.
+pub proof fn an_irrational_root_on_the_axis_is_unstable(polynomial: IntPolynomial) {
+  require polynomial.degree() == 2
+  require polynomial.term(2) == 1, polynomial.term(1) == 0, polynomial.term(0) == 2
+  claim not has_no_unstable_root(polynomial)
+
+  unfold has_no_unstable_root(polynomial)
+  prove every margin: Whole { not has_margin(polynomial, margin.value) } by {
+    nearer_points_break_the_margin(polynomial, margin.value, 3, 2)
+  }
+}
+
+// `top / bottom` is one of the fractions 3/2, 17/12, 99/70 and so on, which approach √2.
+proof fn nearer_points_break_the_margin(
+  polynomial: IntPolynomial,
+  margin: Int,
+  top: Int,
+  bottom: Int,
+) {
+  decreases max(0, margin + 1 - bottom)
+  require polynomial.degree() == 2
+  require polynomial.term(2) == 1, polynomial.term(1) == 0, polynomial.term(0) == 2
+  require top > 0, bottom > 0, top * top - 2 * bottom * bottom == 1
+  claim not has_margin(polynomial, margin)
+
+  if bottom <= margin {
+    nearer_points_break_the_margin(polynomial, margin, 3 * top + 4 * bottom, 2 * top + 3 * bottom)
+  } else {
+    point = UnstablePoint { top: Complex { real: 0, imaginary: top }, bottom }
+    prove point.top.power(2) == point.top.times(point.top)
+    prove scaled_value(polynomial, point, 2) == Complex { real: 2 * bottom, imaginary: 0 }
+    prove scaled_value(polynomial, point, 3) == Complex { real: -1, imaginary: 0 }
+    prove unit(point, 3) == bottom * bottom * bottom * bottom
+    prove margin * scaled_value(polynomial, point, 3).norm() < unit(point, 3)
+  }
 }
