@@ -11,7 +11,7 @@ part ratio/partial_fractions
 part ratio/partial_fractions_proof
 part ratio/text
 
-import ./algebra/factors { common_factor, square_free_part }
+import ./algebra/factors { RootSplit, common_factor, square_free_part }
 import ./algebra/formal { Formal }
 import ./algebra/fraction { lowest_terms }
 import ./algebra/int_polynomial { IntPolynomial }
@@ -214,12 +214,20 @@ pub fn Ratio.evaluate(self, point: Fraction) -> Evaluation {
     found.value().equals(@top.at_fraction(point).over(@bottom.at_fraction(point)))
   }
 
-  below = @bottom.evaluate(point)
+  // A pole is never a hole that wasn't canceled, and its order is how often it's a root below.
+  claim if result is :pole(order) {
+    order > 0
+      and not @top.has_root(point)
+      and any split: RootSplit { split.splits(@bottom, point) and split.multiplicity == order }
+  }
+
+  (above, below) = (@top.evaluate(point), @bottom.evaluate(point))
   if below.is_zero() {
+    // That canceling is complete rests on big's gcd being the greatest, which isn't proved.
+    if above.is_zero() { panic("a ratio has nothing left to cancel") }
     return :pole(factors.split_root(@bottom, point).multiplicity)
   }
 
-  above = @top.evaluate(point)
   value =
     lowest_terms(above.numerator.mul(below.denominator), above.denominator.mul(below.numerator))
   proof rational.equals_is_transitive(

@@ -121,16 +121,34 @@ pub fn square_free_factors(polynomial: IntPolynomial) -> List<Repeated> {
 // A polynomial is `rest * (qx - p)^multiplicity`, where p/q isn't a root of `rest`.
 pub data RootSplit { rest: IntPolynomial, multiplicity: Size }
 
+pub spec fn RootSplit.splits(self, polynomial: IntPolynomial, root: Fraction) -> Bool {
+  not @rest.has_root(root) and every x: Int {
+    @rest.at(x) * (root.value().bottom * x - root.value().top).power(@multiplicity)
+      == polynomial.at(x)
+  }
+}
+
 pub fn split_root(polynomial: IntPolynomial, root: Fraction) -> RootSplit {
   require not polynomial.is_zero()
+  claim result.splits(polynomial, root)
+  claim if polynomial.has_root(root) { result.multiplicity > 0 }
 
   // This is primitive, so by Gauss's lemma a quotient by it has whole coefficients.
   linear = IntPolynomial.new([root.numerator.neg(), root.denominator])
   var rest = polynomial, multiplicity = 0
+  prove every x: Int { linear.at(x) == root.value().bottom * x - root.value().top }
   while rest.checked_div(linear) is some(quotient) {
+    invariant every x: Int {
+      rest.at(x) * linear.at(x).power(multiplicity) == polynomial.at(x)
+    }
+
+    invariant if multiplicity == 0 { rest == polynomial }
+
     rest = quotient
     multiplicity += 1
   }
 
+  // The division only finds every copy of a root that's in lowest terms, which isn't proved.
+  if rest.evaluate(root).is_zero() { panic("a root is divided out every time that it occurs") }
   RootSplit { rest, multiplicity }
 }

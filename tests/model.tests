@@ -110,6 +110,14 @@ fn value_at(built: Ratio, x: Number) -> Number? {
   if is_hole { none } else { above.div(below) }
 }
 
+// Euclid's algorithm, which shares nothing with the way that the package cancels.
+fn share_a_root(a: Polynomial, b: Polynomial) -> Bool {
+  if b.is_zero() { return a.degree() != 0 }
+  remainder = a.div_rem(b).1
+  leading = remainder.coefficients().first() else return b.degree() > 0
+  share_a_root(b, remainder.div_rem(Polynomial.new([leading])).0)
+}
+
 fn expect_agreement(base: [Int], start: Operand, all_steps: [Step], points: [Number]) {
   polynomial = Polynomial.from_ints(base)
   for count in 0..=all_steps.size {
@@ -127,6 +135,10 @@ fn expect_agreement(base: [Int], start: Operand, all_steps: [Step], points: [Num
         expect value == expected
       }
     }
+
+    // Canceling is complete, even at roots that aren't among the points.
+    expect not share_a_root(built.numerator(), built.denominator())
+    expect not share_a_root(built.holes(), built.denominator())
 
     // The result is in the same form as when it's written out and canceled again.
     expect built
