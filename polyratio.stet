@@ -18,7 +18,7 @@ import ./algebra/int_polynomial { IntPolynomial }
 import ./algebra/integers { is_one }
 import ./algebra/point { Point, point_at }
 import ./algebra/polynomial { divide, divisor_of, from_whole, whole_of, written_int_value }
-import ./algebra/rational { whole_number }
+import ./algebra/rational { sign_of, whole_number }
 import ./algebra/routh
 import ./algebra/sums
 
@@ -37,6 +37,7 @@ pub type Rational = rational.Rational
 // coefficient. `excluded` is primitive and square-free, and shares no root with `bottom`.
 pub type Ratio { top: IntPolynomial, bottom: IntPolynomial, excluded: IntPolynomial }
   where not bottom.is_zero() and not excluded.is_zero()
+  claim @bottom.top_term() > 0
 
 pub Ratio is Equal
 

@@ -19,6 +19,9 @@ pub IntPolynomial is Equal
 
 pub spec fn IntPolynomial.term(self, power: Int) -> Int { term(@coefficients, power) }
 
+// The coefficient of the highest power.
+pub spec fn IntPolynomial.top_term(self) -> Int { @term(@coefficients.size - 1) }
+
 // Claims compare values at every Int. That's more points than any polynomial has terms, so two
 // polynomials that agree there are the same.
 pub spec fn IntPolynomial.at(self, x: Int) -> Int { value_at(@coefficients, x) }
@@ -81,6 +84,7 @@ pub fn IntPolynomial.zero() -> IntPolynomial { IntPolynomial { coefficients: [] 
 pub fn IntPolynomial.one() -> IntPolynomial {
   claim every x: Int { result.at(x) == 1 }
   claim every z: Point { not result.is_zero_at(z) }
+  claim result.top_term() == 1
 
   IntPolynomial.constant(Integer.from_int(1))
 }
@@ -205,12 +209,23 @@ pub fn IntPolynomial.mul(self, other: IntPolynomial) -> IntPolynomial {
     product_roots(result, self, other, z)
   }
 
+  claim if not @is_zero() and not other.is_zero() {
+    result.top_term() == @top_term() * other.top_term()
+  } by {
+    highest_term_is_top(result, @degree() + other.degree())
+  }
+
+  spec highest = @degree() + other.degree()
   var product = zeros(@coefficients.size + other.coefficients.size)
   for power, coefficient in @coefficients {
     // So far, `other` has been multiplied by the terms below this power.
     invariant every x: Int {
       value_at(product, x) == sums.partial_sum(@coefficients, x, power) * other.at(x)
     }
+
+    invariant every i in power + other.degree()..product.size { term(product, i) == 0 }
+    invariant term(product, highest)
+      == if power == @coefficients.size { @top_term() * other.top_term() } else { 0 }
 
     add_multiple(edit product, other.coefficients, coefficient, power)
   }
@@ -222,8 +237,11 @@ pub fn IntPolynomial.pow(self, exponent: Size) -> IntPolynomial {
   claim every x: Int { result.at(x) == @at(x).power(exponent) }
   claim every z: Point { result.is_zero_at(z) == (@is_zero_at(z) and exponent > 0) }
 
+  claim if @top_term() > 0 { result.top_term() > 0 }
+
   var total = IntPolynomial.one(), square = self, left = exponent
   while left > 0 {
+    invariant if @top_term() > 0 { total.top_term() > 0 and square.top_term() > 0 }
     invariant every x: Int {
       total.at(x) * square.at(x).power(left) == @at(x).power(exponent)
     }
@@ -286,6 +304,8 @@ pub fn IntPolynomial.unscale(self, factor: Integer) -> IntPolynomial {
   } by {
     scaled_roots(self, factor.value(), result, z)
   }
+
+  claim factor.value() * result.top_term() == @top_term()
 
   if is_one(factor) { return self }
   IntPolynomial.new(@coefficients.map(coefficient => exact_quotient(coefficient, factor)))

@@ -250,3 +250,8 @@ proof fn substituted_roots(
   point.raised_roots(bottom.formal(), degree, z)
   point.raised_roots(bottom.formal(), a.formal().size(), z)
 }
+
+proof fn highest_term_is_top(a: IntPolynomial, power: Int) {
+  require a.term(power) != 0, every higher in power + 1..a.coefficients.size { a.term(higher) == 0 }
+  claim a.top_term() == a.term(power)
+}

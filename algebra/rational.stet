@@ -10,6 +10,13 @@ pub spec fn Rational.equals(self, other: Rational) -> Bool {
   @is_defined() and other.is_defined() and @top * other.bottom == other.top * @bottom
 }
 
+// Returns -1, 0 or 1.
+pub spec fn Rational.sign(self) -> Int { sign_of(@top) * sign_of(@bottom) }
+
+pub spec fn sign_of(n: Int) -> Int {
+  if n > 0 { 1 } else if n < 0 { -1 } else { 0 }
+}
+
 pub spec fn Rational.negated(self) -> Rational { Rational { top: -@top, bottom: @bottom } }
 
 pub spec fn Rational.plus(self, other: Rational) -> Rational {
@@ -52,6 +59,11 @@ pub spec fn Rational.matches(self, formula: Rational) -> Bool {
 pub proof fn equals_is_transitive(a: Rational, b: Rational, c: Rational) {
   require a.equals(b), b.equals(c)
   claim a.equals(c)
+}
+
+pub proof fn equal_signs(a: Rational, b: Rational) {
+  require a.equals(b)
+  claim a.sign() == b.sign()
 }
 
 pub proof fn follows_is_transitive(a: Rational, b: Rational, c: Rational) {
