@@ -190,20 +190,37 @@ pub fn Ratio.variable() -> Ratio {
 }
 
 // Returns the numerator after canceling. Its coefficients are whole numbers.
-pub fn Ratio.numerator(self) -> Polynomial { from_whole(@top) }
+pub fn Ratio.numerator(self) -> Polynomial {
+  claim whole_of(result) == @top and divisor_of(result).value() == 1
+
+  from_whole(@top)
+}
 
 // Returns the denominator after canceling, whose roots are the poles. Its coefficients are whole
 // numbers, and the leading one is positive.
-pub fn Ratio.denominator(self) -> Polynomial { from_whole(@bottom) }
+pub fn Ratio.denominator(self) -> Polynomial {
+  claim whole_of(result) == @bottom and divisor_of(result).value() == 1
+
+  from_whole(@bottom)
+}
 
 // Returns the polynomial that has each hole as a root, once, and no other root. That covers
 // irrational and complex holes too. If there are none, it's 1.
-pub fn Ratio.holes(self) -> Polynomial { from_whole(@excluded) }
+pub fn Ratio.holes(self) -> Polynomial {
+  claim whole_of(result) == @excluded and divisor_of(result).value() == 1
+
+  from_whole(@excluded)
+}
 
 pub fn Ratio.has_holes(self) -> Bool { not @excluded.is_constant() }
 
 // Returns the same ratio with each hole filled by its limit.
-pub fn Ratio.without_holes(self) -> Ratio { Ratio { ..self, excluded: IntPolynomial.one() } }
+pub fn Ratio.without_holes(self) -> Ratio {
+  claim every x: Int { result.at(x) == @filled_at(x) }
+  claim every z: Point { result.is_defined_at(z) == not @bottom.is_zero_at(z) }
+
+  Ratio { ..self, excluded: IntPolynomial.one() }
+}
 
 // A hole holds the value that would fill it, and a pole holds its order.
 pub type Evaluation = value(Fraction) | hole(Fraction) | pole(Size)

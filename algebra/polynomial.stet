@@ -168,15 +168,24 @@ pub fn Polynomial.degree(self) -> Int { @whole.degree() }
 
 // Returns the coefficient of x^power.
 pub fn Polynomial.coefficient(self, power: Size) -> Fraction {
+  claim result.value().equals(Rational { top: @whole.term(power), bottom: @divisor.value() })
+
   lowest_terms(@whole.coefficient(power), @divisor)
 }
 
 // The highest power comes first. The zero polynomial has none.
 pub fn Polynomial.coefficients(self) -> List<Fraction> {
+  claim every x: Int { written_value(result, x).equals(@at(x)) } by {
+    scaled_terms_give_written_value(result, @whole.coefficients, @divisor.value(), x, 0)
+    formal.from_terms_values(@whole.coefficients, x, 0)
+  }
+
   @whole.coefficients.reversed().map(coefficient => lowest_terms(coefficient, @divisor))
 }
 
 pub fn Polynomial.evaluate(self, point: Fraction) -> Fraction {
+  claim result.value().equals(@whole.at_fraction(point).over(whole_number(@divisor.value())))
+
   value = @whole.evaluate(point)
   lowest_terms(value.numerator, value.denominator.mul(@divisor))
 }
@@ -218,6 +227,13 @@ pub fn Polynomial.mul(self, other: Polynomial) -> Polynomial {
 // Returns the quotient and the remainder, whose degree is lower than that of `other`.
 pub fn Polynomial.div_rem(self, other: Polynomial) -> (Polynomial, Polynomial)
     fails DivisionByZero {
+  claim fails == other.is_zero()
+  claim if succeeds {
+    every x: Int {
+      result.0.at(x).times(other.at(x)).plus(result.1.at(x)).equals(@at(x))
+    }
+  }
+
   if other.is_zero() { fail DivisionByZero {} }
   divide(self, other)
 }

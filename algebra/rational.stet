@@ -111,6 +111,18 @@ pub proof fn same_scale_cancels(top: Int, bottom: Int, scale: Int, a: Rational, 
   claim Rational { top, bottom }.matches(a.over(b))
 }
 
+pub proof fn over_distributes(total: Rational, a: Rational, b: Rational, divisor: Int) {
+  spec by = whole_number(divisor)
+
+  require divisor != 0, total.equals(a.plus(b))
+
+  claim total.over(by).equals(a.over(by).plus(b.over(by)))
+
+  prove total.over(by).equals(a.plus(b).over(by))
+  prove a.plus(b).over(by).equals(a.over(by).plus(b.over(by)))
+  equals_is_transitive(total.over(by), a.plus(b).over(by), a.over(by).plus(b.over(by)))
+}
+
 pub proof fn plus_is_associative(a: Rational, b: Rational, c: Rational) {
   claim a.plus(b).plus(c) == a.plus(b.plus(c))
 }

@@ -8,6 +8,7 @@ pub type Term {
   pub readonly factor: Polynomial,
   pub readonly power: Size,
 }
+  claim @power >= 1 and divisor_of(@factor).value() == 1
 
 pub Term is Equal
 
@@ -36,24 +37,44 @@ spec fn Term.at(self, x: Int) -> Rational {
   @numerator.at(x).over(Rational { top: base.top.power(@power), bottom: base.bottom.power(@power) })
 }
 
+spec fn are_defined_at(terms: [Term], z: Point) -> Bool {
+  every term in terms { not whole_of(term.factor).is_zero_at(z) }
+}
+
+spec fn with_holes(value: Rational, holes: Polynomial, x: Int) -> Rational {
+  Rational { ..value, bottom: if holes.at(x).top == 0 { 0 } else { value.bottom } }
+}
+
 // Poles of the same order share one factor, so 1/(x^2 - 1) is a single term.
 pub fn Ratio.partial_fractions(self) -> PartialFractions {
   claim every x: Int { result.at(x).follows(@filled_at(x)) }
   claim result.holes == @holes()
+  claim every z: Point { are_defined_at(result.terms, z) or @bottom.is_zero_at(z) }
 
   // What's still to be split is `rest / remaining`.
   var rest = @numerator(), remaining = @bottom, terms = List<Term>()
   for repeated in factors.square_free_factors(@bottom) {
     invariant every x: Int { adds_back(self, terms, rest, remaining.at(x), x) }
+    invariant every z: Point {
+      (are_defined_at(terms, z) and not remaining.is_zero_at(z)) or @bottom.is_zero_at(z)
+    }
 
-    cofactor = remaining.checked_div(repeated.factor.pow(repeated.multiplicity))
-      else panic("a factor leaves no remainder")
+    all_copies = repeated.factor.pow(repeated.multiplicity)
+    cofactor = remaining.checked_div(all_copies) else panic("a factor leaves no remainder")
+    prove every z: Point {
+      remaining.is_zero_at(z) == (cofactor.is_zero_at(z) or all_copies.is_zero_at(z))
+    } by {
+      int_polynomial.product_roots(remaining, cofactor, all_copies, z)
+    }
+
     factor = from_whole(repeated.factor)
     inverse = inverse_modulo(from_whole(cofactor), factor)
     for lower_power in reverse 0..repeated.multiplicity {
       invariant every x: Int {
         adds_back(self, terms, rest, cofactor.at(x) * repeated.factor.at(x).power(lower_power), x)
       }
+
+      invariant every z: Point { are_defined_at(terms, z) or @bottom.is_zero_at(z) }
 
       // Taking this term away leaves a multiple of the factor on top, which then cancels.
       numerator = divide(divide(rest, factor).1.mul(inverse), factor).1
@@ -139,25 +160,106 @@ fn inverse_modulo(value: Polynomial, modulus: Polynomial) -> Polynomial {
 }
 
 pub fn Term.to_ratio(self) -> Ratio {
+  claim every x: Int { result.at(x).matches(@at(x)) } by { powers_of_one(@power) }
+  claim every z: Point {
+    result.is_defined_at(z) == not whole_of(@factor).is_zero_at(z)
+  }
+
   bottom = whole_of(@factor).pow(@power).scale(divisor_of(@numerator))
   cancel(whole_of(@numerator), bottom, IntPolynomial.one())
 }
 
 // Adds the parts up again, which gives the ratio that they came from, with its holes.
 pub fn PartialFractions.sum(self) -> Ratio {
+  claim every x: Int { result.at(x).matches(with_holes(@at(x), @holes, x)) }
+  claim every z: Point {
+    result.is_defined_at(z) == (not whole_of(@holes).is_zero_at(z) and are_defined_at(@terms, z))
+  }
+
   var total = Ratio { ..Ratio.from_polynomial(@polynomial), excluded: whole_of(@holes) }
-  for group in @terms.chunks_by(term => term.factor) { total = total.add(group_sum(group)) }
+  groups = @terms.chunks_by(term => term.factor)
+  for at, group in groups {
+    spec done = groups[..at].flat_map(each => each)
+
+    invariant every x: Int {
+      total.at(x).matches(with_holes(terms_at(done, x).plus(@polynomial.at(x)), @holes, x))
+    }
+
+    invariant every z: Point {
+      total.is_defined_at(z) == (not whole_of(@holes).is_zero_at(z) and are_defined_at(done, z))
+    }
+
+    spec (before, earlier) = (total, groups[..at].flat_map(each => each))
+    added = group_sum(group)
+    total = total.add(added)
+    prove groups[..at + 1].flat_map(each => each) == earlier + group
+    prove every x: Int {
+      total.at(x)
+        .matches(with_holes(terms_at(earlier + group, x).plus(@polynomial.at(x)), @holes, x))
+    } by {
+      terms_are_joined(earlier, group, x)
+      group_is_added(
+        total.at(x),
+        before.at(x),
+        added.at(x),
+        terms_at(earlier, x),
+        terms_at(group, x),
+        @polynomial.at(x),
+        @holes,
+        x,
+      )
+    }
+  }
+
   total
+}
+
+// Splitting a ratio and adding the parts up again changes no value, and gains or loses no hole.
+pub proof fn parts_sum_to_the_ratio(ratio: Ratio) {
+  claim if ratio.partial_fractions() returns parts and parts.sum() returns total {
+    (every x: Int { total.at(x).follows(ratio.at(x)) }) and every z: Point {
+      ratio.bottom.is_zero_at(z) or total.is_defined_at(z) == ratio.is_defined_at(z)
+    }
+  }
 }
 
 // Adds terms that have the same factor by Horner's rule, so that it only has to cancel once.
 fn group_sum(terms: [Term]) -> Ratio {
+  proved require terms.size > 0, every term in terms { term.factor == terms[0].factor }
+  claim every x: Int { result.at(x).matches(terms_at(terms, x)) }
+  claim every z: Point { result.is_defined_at(z) == are_defined_at(terms, z) }
+
   factor = whole_of(terms[0].factor)
   var numerator = Polynomial.from_ints([]), power = 0
-  for term in reverse terms {
-    numerator = numerator.mul(from_whole(factor.pow(term.power - power))).add(term.numerator)
+  for at, term in reverse terms {
+    invariant power == if at < terms.size { terms[at].power } else { 0 }
+    invariant every x: Int {
+      numerator.at(x)
+        .over(whole_number(factor.at(x).power(power)))
+        .matches(terms_at(terms[at..], x))
+    }
+
+    spec before = numerator
+    raised = numerator.mul(from_whole(factor.pow(term.power - power)))
+    numerator = raised.add(term.numerator)
+    prove every x: Int {
+      numerator.at(x)
+        .over(whole_number(factor.at(x).power(term.power)))
+        .matches(terms_at(terms[at..], x))
+    } by {
+      prove terms[at..] == [term] + terms[at + 1..]
+      term_is_gathered(term, terms[at + 1..], before.at(x), raised.at(x), numerator.at(x), power, x)
+    }
+
     power = term.power
   }
 
-  Term { ..terms[0], numerator }.to_ratio()
+  gathered = Term { ..terms[0], numerator }
+  total = gathered.to_ratio()
+  prove every x: Int { total.at(x).matches(terms_at(terms, x)) } by {
+    powers_of_one(power)
+    prove gathered.at(x).matches(terms_at(terms, x))
+  }
+
+  total
 }

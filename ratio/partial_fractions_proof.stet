@@ -135,3 +135,108 @@ proof fn rest_becomes_polynomial(
 
   rational.plus_keeps_equality(terms, terms, quotient, rest.over(whole_number(remaining)))
 }
+
+// The rest is about `sum`, which adds the terms up in groups.
+proof fn terms_are_joined(a: [Term], b: [Term], x: Int) {
+  decreases b.size
+  claim terms_at(a + b, x) == terms_at(a, x).plus(terms_at(b, x))
+
+  if b.last() is some(last) {
+    shorter = b[..b.size - 1]
+    terms_are_joined(a, shorter, x)
+    prove (a + b)[..(a + b).size - 1] == a + shorter
+    rational.plus_is_associative(terms_at(a, x), terms_at(shorter, x), last.at(x))
+  } else {
+    prove a + b == a
+  }
+}
+
+proof fn group_is_added(
+  after: Rational,
+  before: Rational,
+  added: Rational,
+  earlier: Rational,
+  group: Rational,
+  whole_part: Rational,
+  holes: Polynomial,
+  x: Int,
+) {
+  require before.matches(with_holes(earlier.plus(whole_part), holes, x))
+  require added.matches(group), after.matches(before.plus(added))
+  claim after.matches(with_holes(earlier.plus(group).plus(whole_part), holes, x))
+
+  prove earlier.plus(whole_part).plus(group) == earlier.plus(group).plus(whole_part)
+
+  if after.is_defined() {
+    rational.plus_keeps_equality(before, earlier.plus(whole_part), added, group)
+    rational.equals_is_transitive(after, before.plus(added), earlier.plus(whole_part).plus(group))
+  }
+}
+
+// One step of Horner's rule. The `lower` terms add up to `before / factor^power`.
+proof fn term_is_gathered(
+  term: Term,
+  lower: [Term],
+  before: Rational,
+  raised: Rational,
+  after: Rational,
+  power: Int,
+  x: Int,
+) {
+  spec factor = whole_of(term.factor).at(x)
+
+  require 0 <= power <= term.power
+  require before.over(whole_number(factor.power(power))).matches(terms_at(lower, x))
+  require raised.equals(before.times(whole_number(factor.power(term.power - power))))
+  require after.equals(raised.plus(term.numerator.at(x)))
+
+  claim after.over(whole_number(factor.power(term.power))).matches(terms_at([term] + lower, x))
+
+  terms_are_joined([term], lower, x)
+  powers_of_one(term.power)
+  power_of_sum(factor, power, term.power - power)
+  prove terms_at([term], x) == term.numerator.at(x).over(whole_number(factor.power(term.power)))
+  over_one_denominator(
+    term.numerator.at(x),
+    terms_at(lower, x),
+    before,
+    raised,
+    after,
+    factor.power(power),
+    factor.power(term.power - power),
+  )
+}
+
+proof fn over_one_denominator(
+  numerator: Rational,
+  lower: Rational,
+  before: Rational,
+  raised: Rational,
+  after: Rational,
+  low: Int,
+  extra: Int,
+) {
+  spec high = whole_number(low * extra)
+
+  require before.over(whole_number(low)).matches(lower)
+  require raised.equals(before.times(whole_number(extra))), after.equals(raised.plus(numerator))
+
+  claim after.over(high).matches(numerator.over(high).plus(lower))
+
+  if low * extra != 0 {
+    prove raised.over(high).equals(before.over(whole_number(low)))
+    rational.equals_is_transitive(raised.over(high), before.over(whole_number(low)), lower)
+    rational.plus_keeps_equality(
+      numerator.over(high),
+      numerator.over(high),
+      raised.over(high),
+      lower,
+    )
+    rational.over_distributes(after, numerator, raised, low * extra)
+    rational.equals_is_transitive(
+      after.over(high),
+      numerator.over(high).plus(raised.over(high)),
+      numerator.over(high).plus(lower),
+    )
+  }
+}
