@@ -99,9 +99,6 @@ fn cancel(top: IntPolynomial, bottom: IntPolynomial, excluded: IntPolynomial) ->
     (holes.at(x) == 0 or reduced_bottom.at(x) == 0) == (excluded.at(x) == 0 or bottom.at(x) == 0)
   } by {
     int_polynomial.whole_roots(holes, x)
-    int_polynomial.whole_roots(reduced_bottom, x)
-    int_polynomial.whole_roots(excluded, x)
-    int_polynomial.whole_roots(bottom, x)
   }
 
   Ratio { top: reduced_top, bottom: reduced_bottom, excluded: holes }
@@ -279,7 +276,6 @@ pub proof fn evaluate_agrees_with_is_defined_at(ratio: Ratio, point: Fraction) {
   }
 
   int_polynomial.fraction_roots(ratio.bottom, point)
-  int_polynomial.fraction_roots(ratio.excluded, point)
 }
 
 // Returns true if every pole has a negative real part, so a pole on the imaginary axis isn't

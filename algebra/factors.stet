@@ -138,11 +138,10 @@ pub fn split_root(polynomial: IntPolynomial, root: Fraction) -> RootSplit {
   var rest = polynomial, multiplicity = 0
   prove every x: Int { linear.at(x) == root.value().bottom * x - root.value().top }
   while rest.checked_div(linear) is some(quotient) {
+    // Each pass moves one copy of the root out of `rest`.
     invariant every x: Int {
       rest.at(x) * linear.at(x).power(multiplicity) == polynomial.at(x)
     }
-
-    invariant if multiplicity == 0 { rest == polynomial }
 
     rest = quotient
     multiplicity += 1

@@ -112,11 +112,7 @@ pub proof fn times_values(a: Formal, b: Formal, x: Int) {
   about a.times(b).at(x)
   claim a.times(b).at(x) == a.at(x) * b.at(x)
 
-  if a is :terms(lowest, rest) {
-    times_values(rest, b, x)
-    plus_values(b.scaled(lowest), :terms(0, rest.times(b)), x)
-    scaled_values(b, lowest, x)
-  }
+  if a is :terms(lowest, rest) { times_values(rest, b, x) }
 }
 
 pub proof fn raised_values(a: Formal, exponent: Int, x: Int) {

@@ -61,11 +61,7 @@ pub fn IntPolynomial.new(take coefficients: List<Integer>) -> IntPolynomial {
   claim every power: Int { result.term(power) == term(old coefficients, power) }
   claim every x: Int { result.at(x) == value_at(old coefficients, x) }
 
-  while coefficients.last() is some(last) and last.is_zero() {
-    invariant coefficients.size <= (old coefficients).size
-
-    _ = coefficients.pop()
-  }
+  while coefficients.last() is some(last) and last.is_zero() { _ = coefficients.pop() }
 
   IntPolynomial { coefficients }
 }
@@ -223,7 +219,6 @@ pub fn IntPolynomial.mul(self, other: IntPolynomial) -> IntPolynomial {
       value_at(product, x) == sums.partial_sum(@coefficients, x, power) * other.at(x)
     }
 
-    invariant every i in power + other.degree()..product.size { term(product, i) == 0 }
     invariant term(product, highest)
       == if power == @coefficients.size { @top_term() * other.top_term() } else { 0 }
 
@@ -401,8 +396,6 @@ pub fn IntPolynomial.substitute(
       )
     }
   } by {
-    whole = Whole { value: x }
-    prove is_substituted(self, top, bottom, result, degree, 0, whole.value)
     sums.power_is_zero(bottom.at(x), degree)
   }
 

@@ -30,7 +30,6 @@ pub proof fn product_roots(product: IntPolynomial, a: IntPolynomial, b: IntPolyn
 
   prove every x: Int { product.at(x) == a.formal().times(b.formal()).at(x) } by {
     formal_values(a, x)
-    formal_values(b, x)
   }
 
   equals_formal(product, a.formal().times(b.formal()))
@@ -85,7 +84,6 @@ pub proof fn has_a_shared_non_root(a: IntPolynomial, b: IntPolynomial) {
   if every x: Int { a.at(x) == 0 or b.at(x) == 0 } {
     prove every x in 0..1 << 62 { a.formal().at(x) == 0 or b.formal().at(x) == 0 } by {
       formal_values(a, x)
-      formal_values(b, x)
     }
 
     formal.too_many_shared_roots(a.formal(), b.formal(), 1 << 62)
@@ -130,7 +128,6 @@ pub proof fn roots_are_kept(
     formal_values(derived, x)
     formal_values(kept, x)
     formal_values(rest, x)
-    prove derived.at(x) * kept.at(x) == a.at(x) * rest.at(x)
   }
 
   formal.agreeing_at_every_int(exact.times(kept.formal()), a.formal().times(rest.formal()))
@@ -167,17 +164,9 @@ proof fn product_and_multiple_at(
     formula.at(y.value) == a.at(y.value) * b.at(y.value) + factor * c.at(y.value)
   } by {
     formal_values(a, y.value)
-    formal_values(b, y.value)
-    formal_values(c, y.value)
-  }
-
-  prove every y: Int { total.at(y) == formula.at(y) } by {
-    whole = Whole { value: y }
-    prove formula.at(whole.value) == a.at(y) * b.at(y) + factor * c.at(y)
   }
 
   equals_formal(total, formula)
-  formal_values(total, x.value)
 }
 
 // At x, `total / bottom^(degree - from)` is what Horner's rule makes of a's terms from x^from up.
@@ -208,8 +197,6 @@ proof fn next_term_is_substituted(
   require after.at(x)
     == before.at(x) * top.at(x) + a.term(power) * bottom.at(x).power(degree - power)
   claim is_substituted(a, top, bottom, after, degree, power, x)
-
-  prove bottom.at(x).power(degree - power) == bottom.at(x) * bottom.at(x).power(degree - power - 1)
 }
 
 proof fn substituted_roots(
@@ -231,12 +218,10 @@ proof fn substituted_roots(
   prove every x: Whole {
     both.at(x.value) == total.formal().at(x.value) * composed_scale.at(x.value)
   } by {
-    prove is_substituted(a, top, bottom, total, degree, 0, x.value)
     formal_values(top, x.value)
     formal_values(bottom, x.value)
     formal_values(total, x.value)
     formal.raised_values(bottom.formal(), degree, x.value)
-    formal.raised_values(bottom.formal(), a.formal().size(), x.value)
     formal.composed_values(a.formal(), top.formal(), bottom.formal(), x.value)
     formal.from_terms_is_horner(
       a.coefficients,
@@ -248,7 +233,6 @@ proof fn substituted_roots(
   point.product_roots(both, composed, own_scale, z)
   point.product_roots(both, total.formal(), composed_scale, z)
   point.raised_roots(bottom.formal(), degree, z)
-  point.raised_roots(bottom.formal(), a.formal().size(), z)
 }
 
 proof fn highest_term_is_top(a: IntPolynomial, power: Int) {

@@ -4,8 +4,6 @@ part of point
 proof fn divides_by(factor: Formal, a: Formal, quotient: Quotient) {
   require is_quotient(quotient, a, factor)
   claim divides(factor, a)
-
-  unfold divides(factor, a)
 }
 
 // If `scale * a` is a multiple of `b`, then whatever divides `b` divides `a`.
@@ -14,20 +12,13 @@ proof fn divides_multiple(factor: Formal, a: Formal, scale: Int, b: Formal, time
   require every x: Whole { scale * a.at(x.value) == b.at(x.value) * times.at(x.value) }
   claim divides(factor, a)
 
-  unfold divides(factor, b)
   prove every known: Quotient {
     if is_quotient(known, b, factor) { divides(factor, a) }
   } by {
     found = Quotient { whole: known.whole.times(times), divisor: known.divisor * scale }
     prove every x: Whole {
       found.divisor * a.at(x.value) == factor.at(x.value) * found.whole.at(x.value)
-    } by {
-      formal.times_values(known.whole, times, x.value)
-      prove known.divisor * b.at(x.value) == factor.at(x.value) * known.whole.at(x.value)
-      prove scale * a.at(x.value) == b.at(x.value) * times.at(x.value)
     }
-
-    divides_by(factor, a, found)
   }
 }
 
@@ -50,12 +41,8 @@ pub proof fn product_roots(product: Formal, a: Formal, b: Formal, point: Point) 
 
   if point.is_root_of(a) { divides_multiple(point.minimal, product, 1, a, b) }
   if point.is_root_of(b) { divides_multiple(point.minimal, product, 1, b, a) }
-  prove every x: Whole { product.at(x.value) == a.times(b).at(x.value) } by {
-    formal.times_values(a, b, x.value)
-  }
 
   scaled_roots(product, 1, a.times(b), point)
-  prime_divides_a_factor(point.minimal, Pair { a, b })
 }
 
 pub proof fn raised_roots(a: Formal, exponent: Int, point: Point) {
@@ -64,18 +51,7 @@ pub proof fn raised_roots(a: Formal, exponent: Int, point: Point) {
   if exponent > 0 {
     raised_roots(a, exponent - 1, point)
     product_roots(a.times(a.raised(exponent - 1)), a, a.raised(exponent - 1), point)
-  } else {
-    constant_roots(constant(1), 1, point)
   }
-}
-
-proof fn prime_divides_a_factor(minimal: Formal, pair: Pair) {
-  require is_prime(minimal)
-  claim if divides(minimal, pair.a.times(pair.b)) {
-    divides(minimal, pair.a) or divides(minimal, pair.b)
-  }
-
-  unfold is_prime(minimal)
 }
 
 pub proof fn constant_roots(a: Formal, value: Int, point: Point) {
@@ -102,18 +78,14 @@ proof fn linear_is_prime(root: Rational) {
   require root.is_defined()
   claim is_prime(linear(root))
 
-  linear_divides(constant(1), root)
   prove every pair: Pair {
     if divides(linear(root), pair.a.times(pair.b)) {
       divides(linear(root), pair.a) or divides(linear(root), pair.b)
     }
   } by {
     linear_divides(pair.a, root)
-    linear_divides(pair.b, root)
     linear_divides_product(pair.a, pair.b, root)
   }
-
-  unfold is_prime(linear(root))
 }
 
 // The quotient on dividing `a`, times the bottom of its value at `root`, by `linear(root)`.
@@ -126,10 +98,7 @@ proof fn linear_division(a: Formal, root: Rational, x: Int) {
   claim a.at_rational(root).bottom * a.at(x)
     == (root.bottom * x - root.top) * linear_quotient(a, root).at(x) + a.at_rational(root).top
 
-  if a is :terms(_, rest) {
-    linear_division(rest, root, x)
-    formal.scaled_values(linear_quotient(rest, root), root.bottom, x)
-  }
+  if a is :terms(_, rest) { linear_division(rest, root, x) }
 }
 
 proof fn linear_divides(a: Formal, root: Rational) {
@@ -179,10 +148,6 @@ proof fn remainder_decides(a: Formal, root: Rational, quotient: Quotient, remain
   require every x: Whole { leaves(a, root, quotient, remainder, x.value) }
   claim divides(linear(root), a) == (remainder == 0)
 
-  prove every x: Whole { linear(root).at(x.value) == root.bottom * x.value - root.top }
-
-  if remainder == 0 { divides_by(linear(root), a, quotient) }
-  unfold divides(linear(root), a)
   prove every exact: Quotient {
     if is_quotient(exact, a, linear(root)) { remainder == 0 }
   } by {
@@ -190,9 +155,6 @@ proof fn remainder_decides(a: Formal, root: Rational, quotient: Quotient, remain
     target = exact.divisor * remainder
     far = Whole { value: target.abs() + root.top.abs() + 1 }
     factor = root.bottom * far.value - root.top
-    prove leaves(a, root, quotient, remainder, far.value)
-    prove exact.divisor * a.at(far.value) == factor * exact.whole.at(far.value)
-    prove factor.abs() > target.abs()
     small_multiple_is_zero(
       target,
       factor,

@@ -102,31 +102,7 @@ proof fn scaled_terms_give_written_value(
 
   if from < size {
     scaled_terms_give_written_value(coefficients, scaled, divisor, x, from + 1)
-    prove coefficients[..size - from][..size - from - 1] == coefficients[..size - from - 1]
-    horner_step(
-      formal.from_terms(scaled, from + 1).at(x),
-      scaled[from].value(),
-      divisor,
-      written_value(coefficients[..size - from - 1], x),
-      coefficients[size - 1 - from].value(),
-      x,
-    )
   }
-}
-
-proof fn horner_step(
-  higher: Int,
-  lowest: Int,
-  divisor: Int,
-  same_higher: Rational,
-  same_lowest: Rational,
-  x: Int,
-) {
-  require Rational { top: higher, bottom: divisor }.equals(same_higher)
-  require Rational { top: lowest, bottom: divisor }.equals(same_lowest)
-  claim Rational { top: lowest + x * higher, bottom: divisor }.equals(
-    same_higher.times(whole_number(x)).plus(same_lowest)
-  )
 }
 
 // The highest power comes first, so [1, 0, -4] is x^2 - 4.

@@ -87,11 +87,6 @@ pub proof fn times_keeps_equality(a: Rational, same_a: Rational, b: Rational) {
 pub proof fn times_reciprocal(product: Rational, a: Rational, b: Rational, reciprocal: Rational) {
   require reciprocal.matches(whole_number(1).over(b)), product.matches(a.times(reciprocal))
   claim product.matches(a.over(b))
-
-  if product.is_defined() {
-    prove a.times(reciprocal).equals(a.over(b))
-    equals_is_transitive(product, a.times(reciprocal), a.over(b))
-  }
 }
 
 pub proof fn over_whole_numbers(
@@ -120,7 +115,6 @@ pub proof fn over_distributes(total: Rational, a: Rational, b: Rational, divisor
 
   prove total.over(by).equals(a.plus(b).over(by))
   prove a.plus(b).over(by).equals(a.over(by).plus(b.over(by)))
-  equals_is_transitive(total.over(by), a.plus(b).over(by), a.over(by).plus(b.over(by)))
 }
 
 pub proof fn plus_is_associative(a: Rational, b: Rational, c: Rational) {

@@ -33,16 +33,7 @@ pub proof fn same_terms(a: Formal, b: Formal, x: Int) {
   require every power in 0..max(a.size(), b.size()) { a.term(power) == b.term(power) }
   claim a.at(x) == b.at(x)
 
-  if a.size() + b.size() > 0 {
-    prove a.term(0) == b.term(0)
-    prove every power in 0..max(higher(a).size(), higher(b).size()) {
-      higher(a).term(power) == higher(b).term(power)
-    } by {
-      prove a.term(power + 1) == b.term(power + 1)
-    }
-
-    same_terms(higher(a), higher(b), x)
-  }
+  if a.size() + b.size() > 0 { same_terms(higher(a), higher(b), x) }
 }
 
 spec fn higher(a: Formal) -> Formal {
@@ -58,28 +49,19 @@ spec fn slope(a: Formal, x: Int) -> Int {
 proof fn derivative_values(a: Formal, x: Int) {
   claim derivative(a).at(x) == slope(a, x)
 
-  if a is :terms(_, rest) {
-    derivative_values(rest, x)
-    formal.plus_values(rest, :terms(0, derivative(rest)), x)
-  }
+  if a is :terms(_, rest) { derivative_values(rest, x) }
 }
 
 proof fn slope_of_sum(a: Formal, b: Formal, x: Int) {
   claim slope(a.plus(b), x) == slope(a, x) + slope(b, x)
 
-  if a is :terms(_, a_rest) and b is :terms(_, b_rest) {
-    slope_of_sum(a_rest, b_rest, x)
-    formal.plus_values(a_rest, b_rest, x)
-  }
+  if a is :terms(_, a_rest) and b is :terms(_, b_rest) { slope_of_sum(a_rest, b_rest, x) }
 }
 
 proof fn slope_of_scaled(a: Formal, factor: Int, x: Int) {
   claim slope(a.scaled(factor), x) == factor * slope(a, x)
 
-  if a is :terms(_, rest) {
-    slope_of_scaled(rest, factor, x)
-    formal.scaled_values(rest, factor, x)
-  }
+  if a is :terms(_, rest) { slope_of_scaled(rest, factor, x) }
 }
 
 proof fn slope_of_product(a: Formal, b: Formal, x: Int) {
@@ -89,7 +71,6 @@ proof fn slope_of_product(a: Formal, b: Formal, x: Int) {
     slope_of_product(rest, b, x)
     slope_of_sum(b.scaled(lowest), :terms(0, rest.times(b)), x)
     slope_of_scaled(b, lowest, x)
-    formal.times_values(rest, b, x)
   }
 }
 
@@ -110,10 +91,6 @@ proof fn differentiate(a: Formal, b: Formal, c: Formal, d: Formal, x: Int) {
     == slope(c, x) * d.at(x) + c.at(x) * slope(d, x)
 
   difference = a.times(b).plus(c.times(d).scaled(-1))
-  prove every y in 0..difference.size() { difference.at(y) == 0 } by {
-    whole = Whole { value: y }
-    prove a.times(b).at(whole.value) == c.times(d).at(whole.value)
-  }
 
   formal.too_many_roots(difference, difference.size())
   slope_of_zero(difference, x)
@@ -134,7 +111,6 @@ pub proof fn root_is_kept(p: Formal, kept: Formal, rest: Formal, place: Point) {
   claim place.is_root_of(kept)
 
   if not place.is_root_of(kept) {
-    point.constant_roots(constant(1), 1, place)
     derivative_is_zero(Split { p, kept, rest }, p, constant(1), constant(1), place)
   }
 }
@@ -173,8 +149,6 @@ proof fn derivative_is_zero(
       derivative_values(quotient, x.value)
     }
 
-    point.product_roots(weight.times(weight), weight, weight, place)
-    point.product_roots(next_weight, weight.times(weight), split.kept, place)
     derivative_is_zero(split, derivative(derived), next_weight, next_quotient, place)
 
     // So `derived` is a constant, and it has the root.
@@ -185,7 +159,6 @@ proof fn derivative_is_zero(
     }
 
     point.constant_roots(derived, derived.term(0), place)
-    prove every x in 0..derived.size() { derived.at(x) == 0 } by { flat_is_constant(derived, x) }
     formal.too_many_roots(derived, derived.size())
   }
 }
@@ -209,8 +182,6 @@ proof fn next_derivative_at(
 
   differentiate(derived, weight, split.p, quotient, x.value)
   derivative_values(split.p, x.value)
-  prove derived.times(weight).at(x.value) == split.p.times(quotient).at(x.value)
-  prove derivative(split.p).times(split.kept).at(x.value) == split.p.times(split.rest).at(x.value)
   prove derived.at(x.value) * w == split.p.at(x.value) * q
   prove slope(split.p, x.value) * k == split.p.at(x.value) * split.rest.at(x.value)
   (p, p_slope) = (split.p.at(x.value), slope(split.p, x.value))

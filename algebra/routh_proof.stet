@@ -105,13 +105,6 @@ spec fn rows_are_clear(upper: IntPolynomial, lower: IntPolynomial, count: Int) -
   any margin: Whole { rows_have_margin(upper, lower, count, margin.value) }
 }
 
-proof fn rows_are_clear_by(upper: IntPolynomial, lower: IntPolynomial, count: Int, margin: Whole) {
-  require rows_have_margin(upper, lower, count, margin.value)
-  claim rows_are_clear(upper, lower, count)
-
-  unfold rows_are_clear(upper, lower, count)
-}
-
 // A row has only the powers `degree`, `degree - 2` and so on.
 spec fn is_row(row: IntPolynomial, degree: Int) -> Bool {
   every power: Int {
@@ -134,8 +127,6 @@ proof fn first_rows_decide(
 
   claim has_no_unstable_root(polynomial)
 
-  unfold rows_are_clear(upper, lower, count)
-  unfold has_no_unstable_root(polynomial)
   prove every margin: Whole {
     if rows_have_margin(upper, lower, count, margin.value) { has_margin(polynomial, margin.value) }
   } by {
@@ -160,14 +151,6 @@ proof fn sum_is_not_small(a: Complex, b: Complex, factor: Int, margin: Int, one:
 
   prove a.plus(b).norm() >= a.norm() + b.norm()
   prove a.plus(b).scaled(factor).norm() == factor * factor * a.plus(b).norm()
-
-  grows(a.plus(b).norm(), factor * factor)
-  scale_both(a.norm() + b.norm(), a.plus(b).scaled(factor).norm(), margin)
-}
-
-proof fn grows(a: Int, factor: Int) {
-  require a >= 0, factor >= 1
-  claim a <= factor * a
 }
 
 proof fn scale_both(a: Int, b: Int, factor: Int) {
@@ -281,7 +264,6 @@ proof fn step_keeps_rows_clear(step: Step, count: Int) {
   require step.lower.term(count - 1) == 0, rows_are_clear(step.lower, step.next, count)
   claim rows_are_clear(step.upper, step.lower, count)
 
-  unfold rows_are_clear(step.lower, step.next, count)
   prove every margin: Whole {
     if rows_have_margin(step.lower, step.next, count, margin.value) {
       rows_are_clear(step.upper, step.lower, count)
@@ -299,7 +281,6 @@ proof fn step_keeps_rows_clear(step: Step, count: Int) {
     } by {
       step_at_point(step, point, count - 1)
       lower = scaled_value(step.lower, point, count - 1)
-      prove scaled_value(step.lower, point, count) == lower.scaled(point.bottom)
       stays_clear(
         step,
         scaled_value(step.upper, point, count),
@@ -310,8 +291,6 @@ proof fn step_keeps_rows_clear(step: Step, count: Int) {
         margin.value,
       )
     }
-
-    rows_are_clear_by(step.upper, step.lower, count, above)
   }
 }
 
@@ -337,6 +316,8 @@ proof fn stays_clear(
   prove step.pivot * upper.dot(lower)
     == step.divisor * lower.dot(next) + step.above * point.top.real * point.bottom * short.norm()
   prove step.above * point.top.real * point.bottom * short.norm() >= 0
+
+  // So the upper two rows don't point against each other. The rest is about their sizes.
   prove upper.dot(lower) >= 0
   shifted = point.top.times(short)
   norms_of_a_difference(upper, step.pivot, shifted, step.above, next, step.divisor)
@@ -349,7 +330,6 @@ proof fn stays_clear(
     bottom: point.bottom * point.bottom,
   }
 
-  prove norms.bottom * norms.shifted == norms.top * norms.lower
   lower_rows_are_bounded(step, norms, margin)
   margin_carries_up(step, norms, one, margin)
 }
@@ -368,12 +348,7 @@ proof fn norms_of_a_difference(a: Complex, p: Int, b: Complex, q: Int, c: Comple
 
 proof fn norm_of_a_sum(a: Complex, b: Complex) {
   claim a.plus(b).norm() <= 2 * a.norm() + 2 * b.norm()
-
-  is_square(a.real - b.real)
-  is_square(a.imaginary - b.imaginary)
 }
-
-proof fn is_square(a: Int) { claim a * a >= 0 }
 
 // The norms of three rows at a point, of x times the lower one, and of the point's own two parts.
 spec data Norms { upper: Int, lower: Int, next: Int, shifted: Int, top: Int, bottom: Int }
@@ -393,14 +368,10 @@ proof fn lower_rows_are_bounded(step: Step, norms: Norms, margin: Int) {
   if top >= 2 * margin * bottom {
     // Far from the origin, the next row is the smaller.
     scale_both(2 * margin * bottom, top, next)
-    prove margin * bottom * next <= margin * bottom * lower
-    prove next <= lower
   } else {
     // Near it, multiplying by x can't add much.
     scale_both(top, 2 * margin * bottom, lower)
     prove shifted <= 2 * margin * lower
-    scale_both(shifted, 2 * margin * lower, 2 * step.above * step.above)
-    grows(next, step.divisor * step.divisor)
   }
 }
 
@@ -418,10 +389,7 @@ proof fn margin_carries_up(step: Step, norms: Norms, one: Int, margin: Int) {
 
   bound = step.growth(margin) * (upper + lower)
   scale_both(lower + next, bound, margin)
-  scale_both(0, bound, margin)
   scale_both(0, bound, 2 * step.divisor * step.divisor)
-  scale_both(next, bound, 2 * step.divisor * step.divisor)
-  grows(shifted, step.above * step.above)
   scale_both(shifted, step.margin_above(margin) * (upper + lower), bottom)
 }
 
@@ -440,10 +408,7 @@ proof fn last_rows_are_clear(upper: IntPolynomial, lower: IntPolynomial, count: 
   } by {
     constant_at_point(upper, point, count)
     constant_at_point(lower, point, count)
-    grows(unit(point, count), upper.term(0) * upper.term(0))
   }
-
-  rows_are_clear_by(upper, lower, count, Whole { value: 1 })
 }
 
 proof fn constant_at_point(row: IntPolynomial, point: UnstablePoint, count: Int) {
@@ -454,16 +419,8 @@ proof fn constant_at_point(row: IntPolynomial, point: UnstablePoint, count: Int)
   if count > 1 { constant_at_point(row, point, count - 1) }
 }
 
-// The rest are checks on the definition of `has_no_unstable_root`. It finds a root that's exactly
-// at one of the points.
-proof fn a_root_is_unstable(polynomial: IntPolynomial, point: UnstablePoint) {
-  require scaled_value(polynomial, point, polynomial.coefficients.size).norm() == 0
-  claim not has_no_unstable_root(polynomial)
-
-  unfold has_no_unstable_root(polynomial)
-}
-
-// So it finds a root of x^2 + n^2, even if n is beyond an Int.
+// The rest are checks on the definition of `has_no_unstable_root`. It finds a root of x^2 + n^2,
+// even if n is beyond an Int.
 pub proof fn a_root_on_the_axis_is_unstable(polynomial: IntPolynomial, n: Integer) {
   require polynomial.degree() == 2, n.value() > 1 << 64
   require polynomial.term(2) == 1,
@@ -472,10 +429,7 @@ pub proof fn a_root_on_the_axis_is_unstable(polynomial: IntPolynomial, n: Intege
   claim not has_no_unstable_root(polynomial)
 
   point = UnstablePoint { top: Complex { real: 0, imaginary: n.value() }, bottom: 1 }
-  prove point.top.power(2) == point.top.times(point.top)
-  prove scaled_value(polynomial, point, 2) == Complex { real: polynomial.term(0), imaginary: 0 }
   prove scaled_value(polynomial, point, 3).norm() == 0
-  a_root_is_unstable(polynomial, point)
 }
 
 // It also finds ±i√2, which aren't among the points, as roots of x^2 + 2.
@@ -484,7 +438,6 @@ pub proof fn an_irrational_root_on_the_axis_is_unstable(polynomial: IntPolynomia
   require polynomial.term(2) == 1, polynomial.term(1) == 0, polynomial.term(0) == 2
   claim not has_no_unstable_root(polynomial)
 
-  unfold has_no_unstable_root(polynomial)
   prove every margin: Whole { not has_margin(polynomial, margin.value) } by {
     nearer_points_break_the_margin(polynomial, margin.value, 3, 2)
   }
@@ -509,8 +462,5 @@ proof fn nearer_points_break_the_margin(
     point = UnstablePoint { top: Complex { real: 0, imaginary: top }, bottom }
     prove point.top.power(2) == point.top.times(point.top)
     prove scaled_value(polynomial, point, 2) == Complex { real: 2 * bottom, imaginary: 0 }
-    prove scaled_value(polynomial, point, 3) == Complex { real: -1, imaginary: 0 }
-    prove unit(point, 3) == bottom * bottom * bottom * bottom
-    prove margin * scaled_value(polynomial, point, 3).norm() < unit(point, 3)
   }
 }

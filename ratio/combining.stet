@@ -230,9 +230,6 @@ proof fn loop_divisor_values(forward: Ratio, back: Ratio, sign: Feedback, x: Int
       + (if sign is :negative { 1 } else { -1 }) * forward.top.at(x) * back.top.at(x)
 
   int_polynomial.formal_values(forward.top, x)
-  int_polynomial.formal_values(forward.bottom, x)
-  int_polynomial.formal_values(back.top, x)
-  int_polynomial.formal_values(back.bottom, x)
 }
 
 // So a call whose formula is defined nowhere has to fail.

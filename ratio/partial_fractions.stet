@@ -74,8 +74,6 @@ pub fn Ratio.partial_fractions(self) -> PartialFractions {
         adds_back(self, terms, rest, cofactor.at(x) * repeated.factor.at(x).power(lower_power), x)
       }
 
-      invariant every z: Point { are_defined_at(terms, z) or @bottom.is_zero_at(z) }
-
       // Taking this term away leaves a multiple of the factor on top, which then cancels.
       numerator = divide(divide(rest, factor).1.mul(inverse), factor).1
       next_rest = without_term(rest, numerator, cofactor, repeated.factor)
@@ -192,7 +190,6 @@ pub fn PartialFractions.sum(self) -> Ratio {
     spec (before, earlier) = (total, groups[..at].flat_map(each => each))
     added = group_sum(group)
     total = total.add(added)
-    prove groups[..at + 1].flat_map(each => each) == earlier + group
     prove every x: Int {
       total.at(x)
         .matches(with_holes(terms_at(earlier + group, x).plus(@polynomial.at(x)), @holes, x))
@@ -233,6 +230,8 @@ fn group_sum(terms: [Term]) -> Ratio {
   var numerator = Polynomial.from_ints([]), power = 0
   for at, term in reverse terms {
     invariant power == if at < terms.size { terms[at].power } else { 0 }
+
+    // The terms so far add up to `numerator / factor^power`.
     invariant every x: Int {
       numerator.at(x)
         .over(whole_number(factor.at(x).power(power)))
@@ -256,10 +255,7 @@ fn group_sum(terms: [Term]) -> Ratio {
 
   gathered = Term { ..terms[0], numerator }
   total = gathered.to_ratio()
-  prove every x: Int { total.at(x).matches(terms_at(terms, x)) } by {
-    powers_of_one(power)
-    prove gathered.at(x).matches(terms_at(terms, x))
-  }
+  prove every x: Int { total.at(x).matches(terms_at(terms, x)) } by { powers_of_one(power) }
 
   total
 }

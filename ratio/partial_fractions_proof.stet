@@ -144,10 +144,6 @@ proof fn terms_are_joined(a: [Term], b: [Term], x: Int) {
   if b.last() is some(last) {
     shorter = b[..b.size - 1]
     terms_are_joined(a, shorter, x)
-    prove (a + b)[..(a + b).size - 1] == a + shorter
-    rational.plus_is_associative(terms_at(a, x), terms_at(shorter, x), last.at(x))
-  } else {
-    prove a + b == a
   }
 }
 
@@ -169,7 +165,6 @@ proof fn group_is_added(
 
   if after.is_defined() {
     rational.plus_keeps_equality(before, earlier.plus(whole_part), added, group)
-    rational.equals_is_transitive(after, before.plus(added), earlier.plus(whole_part).plus(group))
   }
 }
 
@@ -195,7 +190,6 @@ proof fn term_is_gathered(
   terms_are_joined([term], lower, x)
   powers_of_one(term.power)
   power_of_sum(factor, power, term.power - power)
-  prove terms_at([term], x) == term.numerator.at(x).over(whole_number(factor.power(term.power)))
   over_one_denominator(
     term.numerator.at(x),
     terms_at(lower, x),
