@@ -6,6 +6,7 @@
 pub module
 
 part ratio/combining
+part ratio/combining_proof
 part ratio/limits
 part ratio/partial_fractions
 part ratio/partial_fractions_proof

@@ -137,7 +137,12 @@ proof fn whole_fractions_give_int_value(fractions: [Fraction], ints: [Int], x: I
   }
 }
 
-pub fn Polynomial.is_zero(self) -> Bool { @whole.is_zero() }
+pub fn Polynomial.is_zero(self) -> Bool {
+  claim result == every x: Int { @at(x).top == 0 }
+
+  proof if not @whole.is_zero() { int_polynomial.has_a_shared_non_root(@whole, @whole) }
+  @whole.is_zero()
+}
 
 // The zero polynomial's degree is -1.
 pub fn Polynomial.degree(self) -> Int { @whole.degree() }
@@ -156,7 +161,22 @@ pub fn Polynomial.coefficients(self) -> List<Fraction> {
     formal.from_terms_values(@whole.coefficients, x, 0)
   }
 
-  @whole.coefficients.reversed().map(coefficient => lowest_terms(coefficient, @divisor))
+  // With `map` in place of this loop, the proof takes a long search.
+  var fractions = List<Fraction>()
+  for power, coefficient in reverse @whole.coefficients {
+    spec size = @whole.coefficients.size
+
+    invariant fractions.size == size - power
+    invariant every done in power..size {
+      Rational { top: @whole.coefficients[done].value(), bottom: @divisor.value() }.equals(
+        fractions[size - 1 - done].value()
+      )
+    }
+
+    fractions.push(lowest_terms(coefficient, @divisor))
+  }
+
+  fractions
 }
 
 pub fn Polynomial.evaluate(self, point: Fraction) -> Fraction {
@@ -185,7 +205,17 @@ pub fn Polynomial.add(self, other: Polynomial) -> Polynomial {
   common = gcd(@divisor, other.divisor)
   own_scale = exact_quotient(other.divisor, common)
   other_scale = exact_quotient(@divisor, common)
-  over(@whole.scale(own_scale).add_multiple(other.whole, other_scale), @divisor.mul(own_scale))
+  whole = @whole.scale(own_scale).add_multiple(other.whole, other_scale)
+  divisor = @divisor.mul(own_scale)
+
+  // Without this step, the proof takes a long search.
+  prove every x: Int {
+    Rational { top: whole.at(x), bottom: divisor.value() }.equals(@at(x).plus(other.at(x)))
+  } by {
+    prove whole.at(x) == own_scale.value() * @whole.at(x) + other_scale.value() * other.whole.at(x)
+  }
+
+  over(whole, divisor)
 }
 
 pub fn Polynomial.sub(self, other: Polynomial) -> Polynomial {

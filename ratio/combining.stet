@@ -173,6 +173,10 @@ pub fn Ratio.feedback(self, back: Ratio, sign: Feedback = :negative) -> Ratio fa
     :positive => open_bottom.sub(open_top)
   }
 
+  prove every x: Int { bottom.at(x) == loop_divisor(self, back, sign).at(x) } by {
+    loop_divisor_values(self, back, sign, x)
+  }
+
   if bottom.is_zero() {
     prove every x: Int { not closed_loop(@at(x), back.at(x), sign).is_defined() } by {
       prove bottom.at(x) == 0
@@ -184,10 +188,6 @@ pub fn Ratio.feedback(self, back: Ratio, sign: Feedback = :negative) -> Ratio fa
   prove every z: Point {
     bottom.is_zero_at(z) == z.is_root_of(loop_divisor(self, back, sign))
   } by {
-    prove every x: Int { bottom.at(x) == loop_divisor(self, back, sign).at(x) } by {
-      loop_divisor_values(self, back, sign, x)
-    }
-
     int_polynomial.same_roots(bottom, loop_divisor(self, back, sign), z)
   }
 
@@ -196,20 +196,9 @@ pub fn Ratio.feedback(self, back: Ratio, sign: Feedback = :negative) -> Ratio fa
   prove every x: Int {
     quotient_at(top, bottom, excluded, x).matches(closed_loop(@at(x), back.at(x), sign))
   } by {
-    prove open_top.at(x) == @top.at(x) * back.top.at(x)
-    prove open_bottom.at(x) == @bottom.at(x) * back.bottom.at(x)
-    prove excluded.at(x) == open_bottom.at(x) * @excluded.at(x) * back.excluded.at(x)
-    prove bottom.at(x)
-      == if sign is :negative {
-        open_bottom.at(x) + open_top.at(x)
-      } else {
-        open_bottom.at(x) - open_top.at(x)
-      }
-
-    if @at(x).is_defined() and back.at(x).is_defined() {
-      prove excluded.at(x) != 0
-      closed_loop_simplifies(@at(x), back.at(x), sign, quotient_at(top, bottom, excluded, x))
-    }
+    prove excluded.at(x)
+      == @bottom.at(x) * back.bottom.at(x) * @excluded.at(x) * back.excluded.at(x)
+    closed_loop_is_quotient(self, back, sign, top, bottom, excluded, x)
   }
 
   closed = cancel(top, bottom, excluded)
@@ -224,42 +213,9 @@ spec fn loop_divisor(forward: Ratio, back: Ratio, sign: Feedback) -> Formal {
   open_bottom.plus(open_top.scaled(if sign is :negative { 1 } else { -1 }))
 }
 
-proof fn loop_divisor_values(forward: Ratio, back: Ratio, sign: Feedback, x: Int) {
-  claim loop_divisor(forward, back, sign).at(x)
-    == forward.bottom.at(x) * back.bottom.at(x)
-      + (if sign is :negative { 1 } else { -1 }) * forward.top.at(x) * back.top.at(x)
-
-  int_polynomial.formal_values(forward.top, x)
-}
-
-// So a call whose formula is defined nowhere has to fail.
-proof fn is_defined_somewhere(ratio: Ratio) {
-  claim any x: Int { ratio.at(x).is_defined() }
-
-  int_polynomial.has_a_shared_non_root(ratio.bottom, ratio.excluded)
-}
-
 spec fn closed_loop(forward: Rational, back: Rational, sign: Feedback) -> Rational {
   match sign {
     :negative => forward.over(whole_number(1).plus(forward.times(back)))
     :positive => forward.over(whole_number(1).minus(forward.times(back)))
   }
-}
-
-proof fn closed_loop_simplifies(
-  forward: Rational,
-  back: Rational,
-  sign: Feedback,
-  short: Rational,
-) {
-  require forward.is_defined(), back.is_defined()
-  require short.top == forward.top * back.bottom
-  require short.bottom
-    == if sign is :negative {
-      forward.bottom * back.bottom + forward.top * back.top
-    } else {
-      forward.bottom * back.bottom - forward.top * back.top
-    }
-
-  claim short.matches(closed_loop(forward, back, sign))
 }
