@@ -137,6 +137,12 @@ pub fn Ratio.from_ints(numerator: [Int], denominator: [Int]) -> Ratio fails Divi
     }
   }
 
+  claim if succeeds and Polynomial.from_ints(denominator) returns divisor {
+    every z: Point {
+      result.is_defined_at(z) == not whole_of(divisor).is_zero_at(z)
+    }
+  }
+
   (above, below) = (Polynomial.from_ints(numerator), Polynomial.from_ints(denominator))
   ratio = Ratio.new(above, below)
   proof is_defined_somewhere(ratio)
