@@ -50,17 +50,32 @@ demo/main.stet is a longer program, which tunes a motor's position loop.
 - There's no limit on size, so bound any degree or exponent that comes from outside. With nine-digit coefficients, arithmetic at degree 1,000 takes under a second, and partial fractions at degree 240 take two or three. The stability test takes one or two seconds for (x + 1)(x + 2)…(x + 160).
 
 ## What's proved
-The proofs cover calls that return. "At every Int" is more points than a polynomial has terms, so it pins a ratio down.
-- Adding, subtracting, multiplying and dividing fractions is exact.
-- `Ratio.new`, `add`, `sub`, `mul`, `div`, `neg`, `reciprocal` and `feedback` give their formula's value at every Int where the formula has one.
-- `evaluate` reports a pole exactly at a root of `denominator()`, a hole exactly at any other root of `holes()`, and otherwise a value. The value, or the hole's limit, is exact.
-- The partial fractions add back to the ratio's value at every Int that isn't a pole, and carry the same holes.
-- A stable verdict means that there's no pole `a + bi` with `a >= 0`, for any fractions `a` and `b`.
+The proofs cover calls that return. "At every Int" is more points than a polynomial has terms, so it pins a ratio's values down.
+- **Fractions.** Adding, subtracting, multiplying and dividing them is exact.
+- **Your coefficients.** `Polynomial.new` and `from_ints`, and each way to make a ratio, give the value that your coefficients have at every Int. `coefficients()` has the polynomial's values too.
+- **Values.** `add`, `sub`, `mul`, `div`, `neg`, `reciprocal`, `pow`, `substitute` and `feedback` give their formula's value at every Int where the formula has one.
+- **Holes.** Those calls, and each way to make a ratio, give a result that's undefined exactly where its formula is. That's at every complex number, so no irrational or complex hole is forgotten, and none is invented.
+- **Refusals.** `Ratio.new`, `Ratio.from_ints`, `div` and `reciprocal` fail exactly when they would divide by the zero polynomial. `substitute` and `feedback` fail exactly when their formula has no value at any Int.
+- **Evaluation.** `evaluate` reports a pole exactly at a root of `denominator()`, a hole exactly at any other root of `holes()`, and otherwise a value. The value, or the hole's limit, is exact.
+- **Limits.** One at a value or a hole is exact. One at a pole has the sign that the pole's order and the other factors give, and one at infinity is what the highest terms give.
+- **Partial fractions.** They add back to the ratio's value at every Int that isn't a pole, and carry the same holes. Their `sum()` has the ratio's value at every Int where it has one. Away from the ratio's poles, it's undefined at exactly the same complex numbers.
+- **Stability.** A stable verdict means that there's no pole on or right of the imaginary axis, even an irrational one such as i√2.
 
-These rely on some divisions leaving no remainder, which is checked on every call. A bug there would panic, and not give a wrong answer.
+### Where the proofs stop
+The prover has only integers, so three steps are textbook facts that it doesn't check.
+- The claims on holes name a complex number by its minimal polynomial, and rely on that being prime (algebra/point.stet). It's only proved for fractions.
+- The stability claim says that the denominator stays a fixed distance from zero at every `a + bi` with fractions `a >= 0` and `b` (algebra/routh_proof.stet). That rules out the other roots because a polynomial is continuous.
+- The claims on limits are the usual rules about orders and highest terms. They don't say that nearby values approach the limit, which is only tested.
+
+## What's checked on every call
+A bug in one of these would panic, and not give a wrong answer. The proofs rely on these checks.
+- Where `evaluate` or a limit finds a pole, the numerator isn't zero too. So a hole that wasn't canceled is never reported as a pole.
+- A pole's order counts every copy of its root.
+- The divisions that should be exact leave no remainder.
 
 ## What's only tested
-- That canceling is complete, and that no hole is forgotten. These, `pow` and `substitute` are compared with a model that works each formula out point by point.
-- That a stable ratio is called stable, and that poles with irrational parts are judged rightly. The tests build polynomials from known roots, including ones on the imaginary axis.
-- That the partial fractions' terms are as simple as promised, and their `sum()`.
-- Limits, the order of a pole, building a polynomial from its coefficients, parsing and printing.
+- That canceling is complete, that fractions are in lowest terms, and that `holes()` has each hole once and no pole. So it's only tested that `==` is true of equal ratios, and that `sum()` has every one of the ratio's poles. A proof would need a claim that `big`'s gcd is the greatest, and it has none. The tests check canceling with Euclid's algorithm, and compare each operation with a model that works its formula out at rational, irrational and complex points.
+- That a stable ratio is called stable. The tests build polynomials from known roots, including irrational ones, ones on the imaginary axis and ones within 10^-45 of it.
+- That the partial fractions' terms are as simple as promised, and are in order.
+- That calls end and don't panic.
+- `has_holes()`, parsing and printing.
