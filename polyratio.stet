@@ -145,7 +145,6 @@ pub fn Ratio.from_ints(numerator: [Int], denominator: [Int]) -> Ratio fails Divi
 
   (above, below) = (Polynomial.from_ints(numerator), Polynomial.from_ints(denominator))
   ratio = Ratio.new(above, below)
-  proof is_defined_somewhere(ratio)
   prove every x: Int {
     ratio.at(x).matches(Rational {
       top: written_int_value(numerator, x),

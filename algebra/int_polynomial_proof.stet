@@ -220,7 +220,6 @@ proof fn substituted_roots(
   } by {
     formal_values(top, x.value)
     formal_values(bottom, x.value)
-    formal_values(total, x.value)
     formal.raised_values(bottom.formal(), degree, x.value)
     formal.composed_values(a.formal(), top.formal(), bottom.formal(), x.value)
     formal.from_terms_is_horner(

@@ -315,7 +315,6 @@ proof fn stays_clear(
 
   prove step.pivot * upper.dot(lower)
     == step.divisor * lower.dot(next) + step.above * point.top.real * point.bottom * short.norm()
-  prove step.above * point.top.real * point.bottom * short.norm() >= 0
 
   // So the upper two rows don't point against each other. The rest is about their sizes.
   prove upper.dot(lower) >= 0
@@ -388,7 +387,6 @@ proof fn margin_carries_up(step: Step, norms: Norms, one: Int, margin: Int) {
   claim top * lower <= step.margin_above(margin) * bottom * (upper + lower)
 
   bound = step.growth(margin) * (upper + lower)
-  scale_both(lower + next, bound, margin)
   scale_both(0, bound, 2 * step.divisor * step.divisor)
   scale_both(shifted, step.margin_above(margin) * (upper + lower), bottom)
 }

@@ -173,9 +173,7 @@ pub fn Ratio.feedback(self, back: Ratio, sign: Feedback = :negative) -> Ratio fa
     :positive => open_bottom.sub(open_top)
   }
 
-  prove every x: Int { bottom.at(x) == loop_divisor(self, back, sign).at(x) } by {
-    loop_divisor_values(self, back, sign, x)
-  }
+  prove every x: Int { bottom.at(x) == loop_divisor(self, back, sign).at(x) }
 
   if bottom.is_zero() {
     prove every x: Int { not closed_loop(@at(x), back.at(x), sign).is_defined() } by {
@@ -196,8 +194,6 @@ pub fn Ratio.feedback(self, back: Ratio, sign: Feedback = :negative) -> Ratio fa
   prove every x: Int {
     quotient_at(top, bottom, excluded, x).matches(closed_loop(@at(x), back.at(x), sign))
   } by {
-    prove excluded.at(x)
-      == @bottom.at(x) * back.bottom.at(x) * @excluded.at(x) * back.excluded.at(x)
     closed_loop_is_quotient(self, back, sign, top, bottom, excluded, x)
   }
 

@@ -35,7 +35,6 @@ proof fn step_adds_back(
       powers_of_one(term.power)
       lower_power = factor.at(x).power(term.power - 1)
       prove factor.at(x).power(term.power) == factor.at(x) * lower_power
-      prove term.at(x) == term.numerator.at(x).over(whole_number(factor.at(x) * lower_power))
       term_is_moved(
         ratio.filled_at(x),
         terms_at(terms, x),
