@@ -27,10 +27,58 @@ fn ladder(count: Size) -> Ratio {
   total
 }
 
+type Operation = add | sub | mul | div | feedback | reciprocal | power_of_zero | split_and_sum
+
+fn Operation.apply(self, a: Ratio, b: Ratio) -> Ratio {
+  match self {
+    :add => a.add(b)
+    :sub => a.sub(b)
+    :mul => a.mul(b)
+    :div => a.div(b)
+    :feedback => a.feedback(b)
+    :reciprocal => a.reciprocal()
+    :power_of_zero => a.pow(0)
+    :split_and_sum => a.partial_fractions().sum()
+  }
+}
+
+// Returns the sum of k/((x + k)(x + k + gap)), for k from 1 to `count`.
+fn long_sum(count: Size, gap: Int) -> Ratio {
+  var total = Ratio.from_int(0)
+  for k in 1..=count {
+    total = total.add(Ratio.from_ints([k], [1, 2 * k + gap, k * (k + gap)]))
+  }
+
+  total
+}
+
+// Canceling has to stay cheap where a polynomial has both a high degree and long coefficients,
+// whether it's the holes or a denominator, and however much of it is shared.
+fn time_canceling(edit watch: Stopwatch, network: Ratio) {
+  // This has all the holes of the network.
+  loaded = network.add(Ratio.from_int(50))
+  for operation in Operation.all {
+    _ = watch.time("{operation.name} on the ladder", () => operation.apply(network, loaded))
+  }
+
+  for inner in [
+    Ratio.from_ints([1_000, 0], [1]),
+    Ratio.from_ints([2, -2], [1, 1]),
+    Ratio.from_ints([1, 0, 0], [1]),
+  ] {
+    _ = watch.time("{inner} put in the ladder", () => network.substitute(inner))
+    _ = watch.time("the ladder put in {inner}", () => inner.substitute(network))
+  }
+
+  _ = watch.time("a sum of 200 terms with different poles", () => long_sum(200, 200))
+  _ = watch.time("a sum of 400 terms that share poles", () => long_sum(400, 1))
+}
+
 fn main() -> u8 {
   var watch = Stopwatch {}
   network = watch.time("a ladder of 40 parts", () => ladder(40))
   if network.holes().degree() != 39 * 40 / 2 { panic("the ladder has the wrong holes") }
+  time_canceling(edit watch, network)
 
   if watch.is_too_slow { 1 } else { 0 }
 }
