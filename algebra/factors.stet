@@ -3,6 +3,7 @@ import big { Integer }
 import ./fraction { Fraction }
 import ./int_polynomial { IntPolynomial }
 import ./integers { gcd }
+import ./modular
 import ./point { Point }
 
 // Two polynomials are `factor * left` and `factor * right`.
@@ -10,11 +11,10 @@ pub data Common { factor: IntPolynomial, left: IntPolynomial, right: IntPolynomi
 
 // Splits off the greatest common factor, which is primitive. `a` mustn't be zero.
 //
-// This is the heuristic gcd of Char, Geddes and Gonnet. It takes the gcd of the two values at a
-// large point, and reads that number's digits as coefficients. If the point is at least 2 more than
-// twice the largest coefficient of either polynomial, then a guess that divides both is their gcd.
-// A guess is wrong only when the other factors' values share a large divisor. That divides their
-// resultant, so a large enough point always succeeds.
+// This is Brown's modular gcd. It finds the gcd modulo one prime after another, and combines those
+// images until they stop changing the guess. No image has a lower degree than the true gcd, so a
+// guess that divides both polynomials is the greatest. If they share nothing, one prime nearly
+// always shows it, however long their coefficients are.
 pub fn common_factor(a: IntPolynomial, b: IntPolynomial) -> Common {
   require not a.is_zero()
   claim every x: Int { result.factor.at(x) * result.left.at(x) == a.at(x) }
@@ -31,55 +31,52 @@ pub fn common_factor(a: IntPolynomial, b: IntPolynomial) -> Common {
     return Common { factor: a.primitive(), left: IntPolynomial.constant(a.content()), right: b }
   }
 
-  if a.is_constant() or b.is_constant() {
-    return Common { factor: IntPolynomial.one(), left: copy a, right: copy b }
-  }
+  if a.is_constant() or b.is_constant() { return nothing_shared(a, b) }
 
-  (primitive_a, primitive_b) = (a.primitive(), b.primitive())
-  var bits = min(coefficient_bits(primitive_a), coefficient_bits(primitive_b)) + spare_bits
+  // The gcd's leading coefficient divides this, so a whole multiple of the gcd leads with it.
+  leading = gcd(a.leading(), b.leading())
+  var guess = IntPolynomial.zero(), modulus = Integer.from_int(1), prime = modular.prime_limit
   loop {
-    values_gcd = gcd(pack(primitive_a, bits), pack(primitive_b, bits))
-    factor = unpack(values_gcd, bits).primitive()
-    if a.checked_div(factor) is some(left) and b.checked_div(factor) is some(right) {
-      return Common { factor, left, right }
+    prime = modular.prime_below(prime)
+    leading_residue = modular.residue(leading, prime)
+    if leading_residue == 0 { continue }
+    image = modular.polynomial_gcd(a, b, leading_residue, prime)
+    if image.size == 1 { return nothing_shared(a, b) }
+
+    // A few primes give the polynomials a factor that they don't share, and so too high a degree.
+    if guess.is_zero() or image.size < guess.coefficients.size {
+      (guess, modulus) = (IntPolynomial.zero(), Integer.from_int(1))
+    } else if image.size > guess.coefficients.size {
+      continue
     }
 
-    bits *= 2
+    change = correction(guess, modulus, image, prime)
+    if change.is_zero() {
+      factor = guess.primitive()
+      if a.checked_div(factor) is some(left) and b.checked_div(factor) is some(right) {
+        return Common { factor, left, right }
+      }
+    }
+
+    guess = guess.add_multiple(change, modulus)
+    modulus = modulus.mul_int(prime)
   }
 }
 
-// The method needs 2. The rest make a second guess rare.
-const spare_bits = 8
+fn nothing_shared(a: IntPolynomial, b: IntPolynomial) -> Common {
+  claim result.left == a and result.right == b and every x: Int { result.factor.at(x) == 1 }
 
-fn coefficient_bits(polynomial: IntPolynomial) -> Int {
-  var bits = 0
-  for coefficient in polynomial.coefficients {
-    bits = max(bits, coefficient.magnitude.bit_length())
-  }
-
-  bits
+  Common { factor: IntPolynomial.one(), left: copy a, right: copy b }
 }
 
-// Returns the value at 2^bits.
-fn pack(polynomial: IntPolynomial, bits: Size) -> Integer {
-  var value = Integer.from_int(0)
-  for coefficient in reverse polynomial.coefficients { value = value.shl(bits).add(coefficient) }
-  value
-}
-
-// Returns the polynomial with the smallest coefficients that has this value at 2^bits.
-fn unpack(value: Integer, bits: Size) -> IntPolynomial {
-  require bits >= 2
-
-  half = Integer.from_int(1).shl(bits - 1)
-  var digits = List<Integer>(), rest = value
-  while not rest.is_zero() {
-    higher = rest.add(half).shr(bits)
-    digits.push(rest.sub(higher.shl(bits)))
-    rest = higher
-  }
-
-  IntPolynomial.new(digits)
+// Returns the smallest `change` for which `guess + modulus * change` is `image` modulo the prime.
+fn correction(guess: IntPolynomial, modulus: Integer, image: [Int], prime: Int) -> IntPolynomial {
+  scale = modular.inverse(modular.residue(modulus, prime), prime)
+  IntPolynomial.new(List.filled_by(image.size, power => {
+    error = image[power] - modular.residue(guess.coefficient(power), prime)
+    change = (error * scale).floor_mod(prime)
+    Integer.from_int(if change > prime / 2 { change - prime } else { change })
+  }))
 }
 
 // Returns the primitive polynomial that has the same roots, once each.

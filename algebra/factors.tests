@@ -34,14 +34,35 @@ test "the common factor is Euclid's for all small quadratics" {
   }
 }
 
-test "a point where unrelated polynomials share a divisor doesn't mislead the guess" {
-  // x + 1 divides x + 1 + n (2^bits + 1) at 2^bits, and these are the first two points tried.
-  first = (1 << (1 + spare_bits)) + 1
-  second = (1 << (2 * (1 + spare_bits))) + 1
-  expect_greatest(whole([1, 1]), whole([1, 1 + each(first, first * second)]))
+// Returns the product of some of the first three primes that are tried.
+fn some_primes(are_chosen: [Bool; 3]) -> Integer {
+  var product = Integer.from_int(1), prime = modular.prime_limit
+  for is_chosen in are_chosen {
+    prime = modular.prime_below(prime)
+    if is_chosen { product = product.mul_int(prime) }
+  }
 
-  // Here the point is a root of one of them.
-  expect_greatest(whole([1, 1]), whole([1, 1 - first]))
+  product
+}
+
+test "a prime at which the polynomials look different doesn't mislead the guess" {
+  hidden = some_primes([each(false, true), each(false, true), each(false, true)])
+
+  // Modulo those primes, both of these are x + 1.
+  plain = whole([1, 1])
+  disguised = plain.add_multiple(whole([1]), hidden, each(0, 1, 2))
+  for shared_part in [whole([1]), whole([3, -2]), plain, disguised] {
+    expect_greatest(plain.mul(shared_part), disguised.mul(shared_part))
+    expect_greatest(disguised.mul(shared_part).scale(hidden), whole([1, 2]).mul(shared_part))
+    expect_greatest(whole([1, 2]).mul(shared_part), disguised.mul(shared_part).scale(hidden))
+  }
+}
+
+test "a factor with long coefficients is found whole" (base: [Int; 3], other: [i8; 3]) {
+  shared_part = whole(base).pow(4)
+  if not shared_part.is_zero() {
+    expect_greatest(shared_part.mul(whole([2, 1])), shared_part.mul(whole(other.map(n => Int(n)))))
+  }
 }
 
 test "a root near a power of two isn't missed" {
