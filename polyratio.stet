@@ -12,7 +12,7 @@ part ratio/partial_fractions
 part ratio/partial_fractions_proof
 part ratio/text
 
-import ./algebra/factors { RootSplit, common_factor, square_free_part }
+import ./algebra/factors { RootSplit, add_roots, common_factor, join_roots }
 import ./algebra/formal { Formal }
 import ./algebra/fraction { lowest_terms }
 import ./algebra/int_polynomial { IntPolynomial }
@@ -75,6 +75,9 @@ spec fn quotient_at(
 
 // Returns `top / bottom`, undefined at every root of `bottom` and of `excluded`. Every operation
 // that can cancel a factor goes through here.
+//
+// `excluded` has to be primitive and square-free, so build it with `join_roots` and `add_roots`. It
+// gathers the holes of every earlier step, and can be far larger than the ratio itself.
 fn cancel(top: IntPolynomial, bottom: IntPolynomial, excluded: IntPolynomial) -> Ratio {
   require not bottom.is_zero(), not excluded.is_zero()
   claim every x: Int { result.at(x).matches(quotient_at(top, bottom, excluded, x)) }
@@ -87,7 +90,7 @@ fn cancel(top: IntPolynomial, bottom: IntPolynomial, excluded: IntPolynomial) ->
   reduced_bottom = common.left.unscale(number)
 
   // A root that's still in the denominator is a pole, however often it was canceled.
-  undefined = square_free_part(excluded.mul(common.factor))
+  undefined = add_roots(excluded, common.factor)
   holes = common_factor(undefined, reduced_bottom).left
   reduced_top = common.right.unscale(number)
 

@@ -93,6 +93,34 @@ pub fn square_free_part(polynomial: IntPolynomial) -> IntPolynomial {
   left.primitive()
 }
 
+// Returns the polynomial that has the roots of both, once each. Each of the two has to be primitive
+// and square-free already. That makes this far cheaper than the square-free part of their product.
+pub fn join_roots(a: IntPolynomial, b: IntPolynomial) -> IntPolynomial {
+  require not a.is_zero()
+  claim every z: Point { result.is_zero_at(z) == (a.is_zero_at(z) or b.is_zero_at(z)) }
+  claim every x: Int { (result.at(x) == 0) == (a.at(x) == 0 or b.at(x) == 0) }
+
+  a.mul(common_factor(a, b).right)
+}
+
+// The same, where `more` is any polynomial but zero.
+pub fn add_roots(roots: IntPolynomial, more: IntPolynomial) -> IntPolynomial {
+  require not roots.is_zero(), not more.is_zero()
+  claim every z: Point {
+    result.is_zero_at(z) == (roots.is_zero_at(z) or more.is_zero_at(z))
+  }
+
+  claim every x: Int { (result.at(x) == 0) == (roots.at(x) == 0 or more.at(x) == 0) }
+
+  distinct = square_free_part(more)
+  prove every x: Int { (distinct.at(x) == 0) == (more.at(x) == 0) } by {
+    int_polynomial.whole_roots(distinct, x)
+    int_polynomial.whole_roots(more, x)
+  }
+
+  join_roots(roots, distinct)
+}
+
 // The roots of `factor` are those that occur exactly `multiplicity` times.
 pub data Repeated { factor: IntPolynomial, multiplicity: Size }
 

@@ -15,7 +15,7 @@ pub fn Ratio.add(self, other: Ratio) -> Ratio {
   }
 
   top = @top.mul(other.bottom).add(other.top.mul(@bottom))
-  cancel(top, @bottom.mul(other.bottom), @excluded.mul(other.excluded))
+  cancel(top, @bottom.mul(other.bottom), join_roots(@excluded, other.excluded))
 }
 
 pub fn Ratio.sub(self, other: Ratio) -> Ratio {
@@ -33,7 +33,7 @@ pub fn Ratio.mul(self, other: Ratio) -> Ratio {
     result.is_defined_at(z) == (@is_defined_at(z) and other.is_defined_at(z))
   }
 
-  cancel(@top.mul(other.top), @bottom.mul(other.bottom), @excluded.mul(other.excluded))
+  cancel(@top.mul(other.top), @bottom.mul(other.bottom), join_roots(@excluded, other.excluded))
 }
 
 // True if the ratio has a value at z that can be divided by.
@@ -51,7 +51,7 @@ pub fn Ratio.reciprocal(self) -> Ratio fails DivisionByZero {
   }
 
   if @top.is_zero() { fail DivisionByZero {} }
-  cancel(@bottom, @top, @excluded.mul(@bottom))
+  cancel(@bottom, @top, add_roots(@excluded, @bottom))
 }
 
 pub fn Ratio.div(self, other: Ratio) -> Ratio fails DivisionByZero {
@@ -133,7 +133,7 @@ pub fn Ratio.substitute(self, inner: Ratio) -> Ratio fails DivisionByZero {
     fail DivisionByZero {}
   }
 
-  excluded = reaches_hole.mul(inner.bottom).mul(inner.excluded)
+  excluded = add_roots(add_roots(inner.excluded, inner.bottom), reaches_hole)
   prove every x: Int {
     quotient_at(top, bottom, excluded, x).matches(@at_rational(inner.at(x)))
   } by {
@@ -190,7 +190,7 @@ pub fn Ratio.feedback(self, back: Ratio, sign: Feedback = :negative) -> Ratio fa
   }
 
   top = @top.mul(back.bottom)
-  excluded = open_bottom.mul(@excluded).mul(back.excluded)
+  excluded = add_roots(join_roots(@excluded, back.excluded), open_bottom)
   prove every x: Int {
     quotient_at(top, bottom, excluded, x).matches(closed_loop(@at(x), back.at(x), sign))
   } by {

@@ -27,11 +27,8 @@ proof fn closed_loop_is_quotient(
 ) {
   require top.at(x) == forward.top.at(x) * back.bottom.at(x)
   require bottom.at(x) == loop_divisor(forward, back, sign).at(x)
-  require excluded.at(x)
-    == forward.bottom.at(x) * back.bottom.at(x) * forward.excluded.at(x) * back.excluded.at(x)
+  require (excluded.at(x) != 0) == (forward.at(x).is_defined() and back.at(x).is_defined())
   claim quotient_at(top, bottom, excluded, x).matches(closed_loop(forward.at(x), back.at(x), sign))
-
-  prove (excluded.at(x) != 0) == (forward.at(x).is_defined() and back.at(x).is_defined())
 
   if excluded.at(x) != 0 {
     loop_divisor_values(forward, back, sign, x)
