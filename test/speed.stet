@@ -7,7 +7,7 @@ const time_limit = 10s
 
 type Stopwatch { is_too_slow: Bool = false }
 
-fn Stopwatch.time(edit self, name: Str, job: fn() -> Ratio fails DivisionByZero) -> Ratio {
+fn Stopwatch.time<T: Owned>(edit self, name: Str, job: fn() -> T fails DivisionByZero) -> T {
   start = Clock.monotonic()
   answer = job()
   elapsed = Clock.monotonic() - start
@@ -74,11 +74,19 @@ fn time_canceling(edit watch: Stopwatch, network: Ratio) {
   _ = watch.time("a sum of 400 terms that share poles", () => long_sum(400, 1))
 }
 
+// Returns a filter with one pole, behind a delay of `samples`.
+fn delayed_filter(samples: Size) -> Ratio {
+  Ratio.from_ints([10], [10, -9]).div(Ratio.variable().pow(samples))
+}
+
 fn main() -> u8 {
   var watch = Stopwatch {}
   network = watch.time("a ladder of 40 parts", () => ladder(40))
   if network.holes().degree() != 39 * 40 / 2 { panic("the ladder has the wrong holes") }
   time_canceling(edit watch, network)
+
+  parts = watch.time("a delayed filter, split", () => delayed_filter(2_000).partial_fractions())
+  if parts.terms.size != 2_001 { panic("the filter has the wrong terms") }
 
   if watch.is_too_slow { 1 } else { 0 }
 }
