@@ -2,7 +2,7 @@
 import polyratio { DivisionByZero, Fraction, Ratio }
 import random
 
-// Each job takes about a second at most, so this leaves room for a slow machine.
+// Each job takes a second or two at most, so this leaves room for a slow machine.
 const time_limit = 10s
 
 type Stopwatch { is_too_slow: Bool = false }
@@ -79,6 +79,27 @@ fn delayed_filter(samples: Size) -> Ratio {
   Ratio.from_ints([10], [10, -9]).div(Ratio.variable().pow(samples))
 }
 
+// A pole of high order has to be cheap to split off and to add back, wherever it is and whatever
+// other poles there are.
+fn time_splitting(edit watch: Stopwatch) {
+  order = 700
+  for pole in ["0", "0.9"] {
+    repeated = Ratio.variable().sub(Ratio.constant(Fraction.parse(pole))).pow(order)
+    for others in [
+      Ratio.from_ints([1], [1_000_000, -999_999]),
+      Ratio.from_ints([1, 1], [10_000, -17_786, 8_008]),
+      Ratio.from_ints([1], [100, 99]).mul(Ratio.from_ints([1], [100, -97]).pow(2)),
+    ] {
+      ratio = others.div(repeated)
+      name = "{others} with {order} poles at {pole}"
+      parts = watch.time("{name}, split", () => ratio.partial_fractions())
+      if watch.time("{name}, added back", () => parts.sum()) != ratio {
+        panic("the parts don't add back")
+      }
+    }
+  }
+}
+
 fn main() -> u8 {
   var watch = Stopwatch {}
   network = watch.time("a ladder of 40 parts", () => ladder(40))
@@ -87,6 +108,7 @@ fn main() -> u8 {
 
   parts = watch.time("a delayed filter, split", () => delayed_filter(2_000).partial_fractions())
   if parts.terms.size != 2_001 { panic("the filter has the wrong terms") }
+  time_splitting(edit watch)
 
   if watch.is_too_slow { 1 } else { 0 }
 }
