@@ -273,7 +273,9 @@ pub fn IntPolynomial.derivative(self) -> IntPolynomial {
 pub fn IntPolynomial.common_divisor(self, number: Integer) -> Integer {
   claim result.value() >= 0
 
-  var common = number.abs()
+  // Where coefficients grow or shrink steadily, one end has the least in common with `number`.
+  // Trying both ends first saves a long gcd for each coefficient in between.
+  var common = gcd(number, @leading())
   for coefficient in @coefficients {
     if is_one(common) { break }
     common = gcd(common, coefficient)

@@ -51,9 +51,10 @@ pub fn Ratio.partial_fractions(self) -> PartialFractions {
   claim result.holes == @holes()
   claim every z: Point { are_defined_at(result.terms, z) or @bottom.is_zero_at(z) }
 
-  // What's still to be split is `rest / remaining`.
+  // What's still to be split is `rest / remaining`. Each term takes a pass over `rest`, which is as
+  // long as the factors that are left, so the factor that has the most terms goes first.
   var rest = @numerator(), remaining = @bottom, terms = List<Term>()
-  for repeated in factors.square_free_factors(@bottom) {
+  for repeated in reverse factors.square_free_factors(@bottom) {
     invariant every x: Int { adds_back(self, terms, rest, remaining.at(x), x) }
     invariant every z: Point {
       (are_defined_at(terms, z) and not remaining.is_zero_at(z)) or @bottom.is_zero_at(z)
@@ -69,20 +70,35 @@ pub fn Ratio.partial_fractions(self) -> PartialFractions {
 
     factor = from_whole(repeated.factor)
     inverse = inverse_modulo(from_whole(cofactor), factor)
+    var group = List<Term>()
     for lower_power in reverse 0..repeated.multiplicity {
       invariant every x: Int {
-        adds_back(self, terms, rest, cofactor.at(x) * repeated.factor.at(x).power(lower_power), x)
+        adds_back(
+          self,
+          terms + group,
+          rest,
+          cofactor.at(x) * repeated.factor.at(x).power(lower_power),
+          x,
+        )
       }
+
+      invariant every term in group { term.factor == factor }
 
       // Taking this term away leaves a multiple of the factor on top, which then cancels.
       numerator = divide(divide(rest, factor).1.mul(inverse), factor).1
       next_rest = without_term(rest, numerator, cofactor, repeated.factor)
       term = Term { numerator, factor, power: lower_power + 1 }
-      proof step_adds_back(self, terms, term, rest, next_rest, cofactor)
+      proof step_adds_back(self, terms + group, term, rest, next_rest, cofactor)
       rest = next_rest
-      if not term.numerator.is_zero() { terms.push(term) }
+      if not term.numerator.is_zero() { group.push(term) }
     }
 
+    prove every x: Int { terms_at(group + terms, x) == terms_at(terms + group, x) } by {
+      terms_are_joined(group, terms, x)
+      terms_are_joined(terms, group, x)
+    }
+
+    terms = group + terms
     remaining = cofactor
   }
 

@@ -65,9 +65,11 @@ test "the parts are simple, and add back to the ratio" (
   expect total.without_holes() == original.without_holes() and parts.holes == original.holes()
 
   // Holes have each root once, so this says that no root is repeated in a factor or shared by two.
-  var distinct = Polynomial.from_ints([1])
+  var distinct = Polynomial.from_ints([1]), multiplicity = 0
   for group in parts.terms.chunks_by(term => term.factor) {
     distinct = distinct.mul(group[0].factor)
+    expect group[0].power > multiplicity
+    multiplicity = group[0].power
     for at in 1..group.size { expect group[at - 1].power > group[at].power }
   }
 
