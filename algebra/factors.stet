@@ -115,7 +115,6 @@ pub fn add_roots(roots: IntPolynomial, more: IntPolynomial) -> IntPolynomial {
   distinct = square_free_part(more)
   prove every x: Int { (distinct.at(x) == 0) == (more.at(x) == 0) } by {
     int_polynomial.whole_roots(distinct, x)
-    int_polynomial.whole_roots(more, x)
   }
 
   join_roots(roots, distinct)

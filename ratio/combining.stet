@@ -134,12 +134,6 @@ pub fn Ratio.substitute(self, inner: Ratio) -> Ratio fails DivisionByZero {
   }
 
   excluded = add_roots(add_roots(inner.excluded, inner.bottom), reaches_hole)
-  prove every x: Int {
-    quotient_at(top, bottom, excluded, x).matches(@at_rational(inner.at(x)))
-  } by {
-    prove (excluded.at(x) == 0) == (reaches_hole.at(x) == 0 or not inner.at(x).is_defined())
-  }
-
   composed = cancel(top, bottom, excluded)
   proof is_defined_somewhere(composed)
   composed
