@@ -48,6 +48,7 @@ demo/main.stet is a longer program, which tunes a motor's position loop.
 - **A canceled pole doesn't count against stability.** If `holes().is_stable()` is true too, then no unstable pole was canceled. A closed loop also has holes at the poles of its parts, so that test can be false for a sound loop around an unstable plant.
 - Partial fractions are over square-free factors, so poles of the same order stay together: `1/(x^2 - 1)` is one term.
 - There's no limit on size, so bound any degree or exponent that comes from outside. With nine-digit coefficients, arithmetic at degree 1,000 takes under a second, and partial fractions at degree 240 take two or three. The stability test takes one or two seconds for (x + 1)(x + 2)…(x + 160).
+- Holes pile up over a long chain of steps. A ladder of 40 coils and capacitors has 780, and takes under a second, but one of 80 takes ten. `holes().is_stable()` takes over ten seconds with just 190. If you don't need the holes, call `without_holes()` after each step.
 
 ## What's proved
 The proofs cover calls that return. "At every Int" is more points than a polynomial has terms, so it pins a ratio's values down.
@@ -74,8 +75,8 @@ A bug in one of these would panic, and not give a wrong answer. The proofs rely 
 - The divisions that should be exact leave no remainder.
 
 ## What's only tested
-- That canceling is complete, that fractions are in lowest terms, and that `holes()` has each hole once and no pole. So it's only tested that `==` is true of equal ratios, and that `sum()` has every one of the ratio's poles. A proof would need a claim that `big`'s gcd is the greatest, and it has none. The tests check canceling with Euclid's algorithm, and compare each operation with a model that works its formula out at rational, irrational and complex points.
+- That canceling is complete, that fractions are in lowest terms, and that `holes()` has each hole once and no pole. So it's only tested that `==` is true of equal ratios, and that `sum()` has every one of the ratio's poles. What's canceled is proved to be a common factor, but not to be the greatest. The tests check canceling with Euclid's algorithm, and compare each operation with a model that works its formula out at rational, irrational and complex points.
 - That a stable ratio is called stable. The tests build polynomials from known roots, including irrational ones, ones on the imaginary axis and ones within 10^-45 of it.
 - That the partial fractions' terms are as simple as promised, and are in order.
-- That calls end and don't panic.
+- That calls end and don't panic. test/speed.stet puts a time limit on long chains of steps, long sums and poles of high order.
 - `has_holes()`, parsing and printing.

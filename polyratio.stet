@@ -247,7 +247,7 @@ pub fn Ratio.evaluate(self, point: Fraction) -> Evaluation {
 
   (above, below) = (@top.evaluate(point), @bottom.evaluate(point))
   if below.is_zero() {
-    // That canceling is complete rests on big's gcd being the greatest, which isn't proved.
+    // That canceling is complete rests on each gcd being the greatest, which isn't proved.
     if above.is_zero() { panic("a ratio has nothing left to cancel") }
     return :pole(factors.split_root(@bottom, point).multiplicity)
   }
