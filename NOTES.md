@@ -1,8 +1,7 @@
 # Notes
 
 ## Open questions about the spec
-- **Should a canceled factor count against stability?** The spec asks about "every root of the denominator", and I took that to be the denominator after canceling. So `(s - 1)/((s - 1)(s + 1))` is stable, although a real system built that way has a hidden mode that grows. The canceled factor is still in `holes()`, which has its own `is_stable()`.
-- **Is a closed loop undefined at the poles of its parts?** I took it to be the formula `G/(1 + GH)`, which is undefined wherever `G` or `H` is. So the loop around `1/s` is `1/(s + 1)` with a hole at 0, and the hole carries the gain there, which is 1. It follows that a hole in a closed loop may be a pole that the loop moved, and not a hidden mode.
+None.
 
 ## Rules that must always hold
 1. My numbers are never rounded, and never overflow.
@@ -11,10 +10,17 @@
 4. Evaluation never mistakes a value, a hole or a pole for one of the others.
 5. The partial fractions add back to exactly my ratio, holes included.
 6. A ratio is called stable exactly when every pole has a negative real part, so never with a pole on the imaginary axis.
+7. A loop that's called stable has no mode on or right of the imaginary axis, even one that cancels between its parts.
+8. A gain lies in a loop's stable ranges exactly when the verdict at that gain is stable.
+9. The ends of those ranges are exact, however close together they are.
 
 ## Other rules
 - A point where a factor cancels only in part, as in `x/x^2` at 0, is a pole and not a hole.
 - A hole has no multiplicity: `x/x` and `x^2/x^2` are equal.
 - Anything to the power 0 is 1 wherever it's defined, even where it's 0.
-- A ratio with no poles is stable, even one such as `s^2` that grows without bound. The zero polynomial isn't stable, since every number is its root.
+- A ratio's own stability looks only at its denominator after canceling, so even `s^2`, which grows without bound, is stable. The zero polynomial isn't stable, since every number is its root.
+- A closed loop keeps the holes of its formula. So `feedback` around `1/s` gives `1/(s + 1)` with a hole at 0, which carries the gain there.
 - Partial fractions come in order of their factor's multiplicity, and then from the highest power down. A term that would be 0 is left out.
+- If one of a loop's parts is 0, then N is 0 and shares every root of D. So any pole on or right of the axis is a hidden mode, and the factor is all of D.
+- A hidden mode's factor is the whole greatest common factor, with any roots on the left too. It has the smallest whole coefficients that lead with a positive one.
+- An irrational end prints ten significant digits, or more if that's what it takes to get one after the point. It never has an exponent. Ends that agree that far print alike.
