@@ -8,6 +8,7 @@ pub module
 part ratio/combining
 part ratio/combining_proof
 part ratio/limits
+part ratio/loops
 part ratio/partial_fractions
 part ratio/partial_fractions_proof
 part ratio/text
