@@ -92,6 +92,13 @@ pub fn Fraction.is_zero(self) -> Bool { @numerator.is_zero() }
 // Returns -1, 0 or 1.
 pub fn Fraction.sign(self) -> Int { @numerator.sign() }
 
+// Returns -1 if this is less than `other`, 0 if they're equal, and 1 if it's greater.
+pub fn Fraction.compare(self, other: Fraction) -> Int {
+  claim result == @value().minus(other.value()).sign()
+
+  @numerator.mul(other.denominator).compare(other.numerator.mul(@denominator))
+}
+
 pub fn Fraction.neg(self) -> Fraction {
   claim result.value() == @value().negated()
 

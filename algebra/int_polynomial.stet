@@ -370,6 +370,18 @@ pub fn IntPolynomial.evaluate(self, point: Fraction) -> Fraction {
   claim result.value().equals(@at_fraction(point))
   claim result.is_zero() == @has_root(point)
 
+  (total, scale) = @unreduced_value(point)
+  lowest_terms(total, scale)
+}
+
+// Returns -1, 0 or 1.
+pub fn IntPolynomial.sign_at(self, point: Fraction) -> Int { @unreduced_value(point).0.sign() }
+
+// Returns the value as a numerator and a positive denominator, which saves a long gcd.
+pub fn IntPolynomial.unreduced_value(self, point: Fraction) -> (Integer, Integer) {
+  claim @at_fraction(point) == Rational { top: result.0.value(), bottom: result.1.value() }
+  claim result.1.value() > 0
+
   // Horner's rule, in whole numbers: the value so far is `total / scale`.
   var total = Integer.from_int(0), scale = Integer.from_int(1)
   for power, coefficient in reverse @coefficients {
@@ -380,7 +392,7 @@ pub fn IntPolynomial.evaluate(self, point: Fraction) -> Fraction {
     total = total.mul(point.numerator).add(coefficient.mul(scale))
   }
 
-  lowest_terms(total, scale)
+  (total, scale)
 }
 
 // Puts `top / bottom` in place of x, and multiplies by `bottom^degree` to clear the denominators.
