@@ -63,6 +63,16 @@ pub fn lowest_terms(numerator: Integer, denominator: Integer) -> Fraction {
   }
 }
 
+pub fn from_integer(take n: Integer) -> Fraction {
+  Fraction { numerator: n, denominator: Integer.from_int(1) }
+}
+
+pub fn one_over(n: Integer) -> Fraction {
+  require not n.is_zero()
+
+  lowest_terms(Integer.from_int(1), n)
+}
+
 // Reads a whole number, a decimal such as "-0.25" or a fraction such as "2/3", without rounding.
 pub fn Fraction.parse(input: Str) -> Fraction fails NotANumber {
   is_negative = input.starts_with("-")

@@ -1,7 +1,7 @@
 // The real roots of a polynomial, each held exactly between two fractions.
 import big { Integer }
 import ./factors { square_free_part }
-import ./fraction { Fraction, lowest_terms }
+import ./fraction { Fraction, from_integer, one_over }
 import ./int_polynomial { IntPolynomial }
 
 // The one root of `polynomial` that's at least `low` and less than `high`. The polynomial rises
@@ -13,6 +13,70 @@ pub fn Root.compare(self, point: Fraction) -> Int {
   if point.compare(@low) < 0 { return 1 }
   if point.compare(@high) >= 0 { return -1 }
   -@polynomial.sign_at(point)
+}
+
+// Returns the greatest multiple of `step` that isn't above the root.
+pub fn Root.round_down(self, step: Fraction) -> Fraction {
+  require step.sign() > 0
+
+  // Only the last multiple up to `high` can lie between the two ends.
+  near = @narrowed(step)
+  count =
+    floor(near.high.numerator.mul(step.denominator), near.high.denominator.mul(step.numerator))
+  last = step.mul(from_integer(count))
+  if near.compare(last) >= 0 { last } else { last.sub(step) }
+}
+
+// Returns the root as a fraction, or none if it's irrational.
+pub fn Root.to_fraction(self) -> Fraction? {
+  // A rational root's denominator divides the leading coefficient.
+  candidate = @round_down(one_over(@polynomial.leading().abs()))
+  if @compare(candidate) == 0 { candidate } else { none }
+}
+
+// Returns the same root, with its ends no further apart than `width`.
+//
+// This is Abbott's quadratic refinement. It divides the interval into 2^bits cells, and tries the
+// one in which the chord crosses zero. Near the root that keeps succeeding, with twice the bits
+// each time, where halving alone would take thousands of steps.
+fn Root.narrowed(self, width: Fraction) -> Root {
+  var root = self, bits = 1
+  while root.high.sub(root.low).compare(width) > 0 {
+    cells = Integer.from_int(1).shl(bits)
+    cell = root.high.sub(root.low).mul(one_over(cells))
+    low = root.low.add(cell.mul(from_integer(root.chord_crossing(cells))))
+    high = low.add(cell)
+    if @polynomial.sign_at(low) <= 0 and @polynomial.sign_at(high) > 0 {
+      root = Root { ..root, low, high }
+      bits *= 2
+    } else {
+      root = root.halved()
+      bits = max(1, bits / 2)
+    }
+  }
+
+  root
+}
+
+// Returns how many of the cells lie wholly before the chord crosses zero.
+fn Root.chord_crossing(self, cells: Integer) -> Integer {
+  (at_low, low_scale) = @polynomial.unreduced_value(@low)
+  (at_high, high_scale) = @polynomial.unreduced_value(@high)
+  (depth, height) = (at_low.neg().mul(high_scale), at_high.mul(low_scale))
+  floor(depth.mul(cells), depth.add(height))
+}
+
+fn Root.halved(self) -> Root {
+  middle = @low.add(@high).mul(one_over(Integer.from_int(2)))
+  if @polynomial.sign_at(middle) <= 0 {
+    Root { ..self, low: middle }
+  } else {
+    Root { ..self, high: middle }
+  }
+}
+
+fn floor(dividend: Integer, divisor: Integer) -> Integer {
+  (dividend.div_rem_floor(divisor) else panic("the divisor is positive")).quotient
 }
 
 // Returns each real root once, in rising order. None of their `low` and `high` is a root.
@@ -53,7 +117,7 @@ fn around_all_roots(polynomial: IntPolynomial) -> Piece {
 
   bound = Integer.from_int(1).shl(bits + 1)
   across = IntPolynomial.new([bound.neg(), bound.mul_int(2)])
-  high = lowest_terms(bound, Integer.from_int(1))
+  high = from_integer(bound)
   Piece { stretched: composed(polynomial, across, IntPolynomial.one()), low: high.neg(), high }
 }
 
@@ -73,9 +137,9 @@ fn Piece.most_roots(self) -> Int {
 // Cuts the piece in half, or if there's a root there, at a third, a quarter and so on.
 fn Piece.split(self) -> (Piece, Piece) {
   var parts = 2
-  while @stretched.sign_at(one_over(parts)) == 0 { parts += 1 }
+  while @stretched.sign_at(one_over(Integer.from_int(parts))) == 0 { parts += 1 }
 
-  cut = @low.add(@high.sub(@low).mul(one_over(parts)))
+  cut = @low.add(@high.sub(@low).mul(one_over(Integer.from_int(parts))))
   left = composed(@stretched, line(1, 0), line(0, parts))
   right = composed(@stretched, line(parts - 1, 1), line(0, parts))
   (
@@ -92,5 +156,3 @@ fn composed(polynomial: IntPolynomial, top: IntPolynomial, bottom: IntPolynomial
 fn line(slope: Int, offset: Int) -> IntPolynomial {
   IntPolynomial.new([Integer.from_int(offset), Integer.from_int(slope)])
 }
-
-fn one_over(n: Int) -> Fraction { lowest_terms(Integer.from_int(1), Integer.from_int(n)) }

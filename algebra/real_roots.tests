@@ -10,6 +10,7 @@ fn expect_roots(polynomial: IntPolynomial, expected: [Fraction]) {
   expect roots.size == expected.size
   for at, root in roots {
     for other, point in expected { expect root.compare(point) == (at - other).sign() }
+    expect root.to_fraction() == expected[at]
     expect root.compare(root.low) == 1 and root.compare(root.high) == -1
     expect polynomial.sign_at(root.low) != 0 and polynomial.sign_at(root.high) != 0
   }
@@ -59,4 +60,26 @@ test "an irrational root is compared exactly" {
     expect positive.compare(p.div(q).neg()) == 1 and negative.compare(p.div(q)) == -1
     (p, q) = (p.add(q).add(q), p.add(q))
   }
+}
+
+test "a root is rounded down to any step" (square: u16, top: u16, bottom: u16) {
+  step = fraction(Int(top) + 1, Int(bottom) + 1)
+  target = fraction(Int(square) + 1)
+  [negative, positive] =
+    real_roots(whole([1, 0, -1 - Int(square)])) else panic("there are two roots")
+  below = positive.round_down(step)
+  above = below.add(step)
+  expect below.sign() >= 0 and below.div(step).denominator == Integer.from_int(1)
+  expect below.mul(below).compare(target) <= 0 and above.mul(above).compare(target) > 0
+  expect negative.round_down(step)
+    == if below.mul(below) == target { below.neg() } else { above.neg() }
+}
+
+test "a fraction isn't confused with an irrational root that's very near it" {
+  // The roots are 1/3, and 1/3 ± √2 / 10^100.
+  tiny = Fraction.parse("0.{"0".repeat(99)}1")
+  scaled = whole([3, -1]).scale(tiny.denominator)
+  roots = real_roots(scaled.mul(scaled.mul(scaled).sub(whole([18]))))
+  expect roots.map(root => root.to_fraction()) == [none, fraction(1, 3), none]
+  expect roots[2].round_down(tiny.div(fraction(3))) == fraction(1, 3).add(tiny.mul(fraction(4, 3)))
 }
