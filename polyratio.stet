@@ -11,8 +11,11 @@ part ratio/limits
 part ratio/loops
 part ratio/partial_fractions
 part ratio/partial_fractions_proof
+part ratio/stable_gains
 part ratio/text
 
+import ./algebra/critical_gains { critical_gains }
+import ./algebra/ends { end_at }
 import ./algebra/factors { RootSplit, add_roots, common_factor, join_roots }
 import ./algebra/formal { Formal }
 import ./algebra/fraction { lowest_terms }
@@ -21,6 +24,7 @@ import ./algebra/integers { is_one }
 import ./algebra/point { Point, point_at }
 import ./algebra/polynomial { divide, divisor_of, from_whole, whole_of, written_int_value }
 import ./algebra/rational { sign_of, whole_number }
+import ./algebra/real_roots { real_roots }
 import ./algebra/routh
 import ./algebra/sums
 
@@ -28,6 +32,9 @@ pub type Fraction = fraction.Fraction
 pub type Polynomial = polynomial.Polynomial
 pub type DivisionByZero = fraction.DivisionByZero
 pub type NotANumber = fraction.NotANumber
+pub type End = ends.End
+pub type Irrational = ends.Irrational
+pub type WidthNotPositive = ends.WidthNotPositive
 
 // Only for proofs.
 pub type Rational = rational.Rational
