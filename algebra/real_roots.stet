@@ -50,7 +50,7 @@ fn Root.narrowed(self, width: Fraction) -> Root {
       root = Root { ..root, low, high }
       bits *= 2
     } else {
-      root = root.halved()
+      root.halve()
       bits = max(1, bits / 2)
     }
   }
@@ -66,13 +66,9 @@ fn Root.chord_crossing(self, cells: Integer) -> Integer {
   floor(depth.mul(cells), depth.add(height))
 }
 
-fn Root.halved(self) -> Root {
+fn Root.halve(edit self) {
   middle = @low.add(@high).mul(one_over(Integer.from_int(2)))
-  if @polynomial.sign_at(middle) <= 0 {
-    Root { ..self, low: middle }
-  } else {
-    Root { ..self, high: middle }
-  }
+  if @polynomial.sign_at(middle) <= 0 { @low = middle } else { @high = middle }
 }
 
 fn floor(dividend: Integer, divisor: Integer) -> Integer {

@@ -17,7 +17,8 @@ pub fn Loop.stable_gains(self) -> StableGains {
   // decides for each gap.
   roots = real_roots(critical)
   for gap in 0..=roots.size {
-    (before, after) = (roots.get(gap - 1), roots.get(gap))
+    before = roots.get(gap - 1)
+    after = roots.get(gap)
     inside = before?.high else after?.low else Fraction.from_int(0)
     if @verdict(inside) is :stable {
       low = if before is some(root) { end_at(root) } else { :minus_infinity }
