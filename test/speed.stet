@@ -1,5 +1,5 @@
 // Fails if work that a user could well ask for takes far longer than it needs to.
-import polyratio { DivisionByZero, Fraction, Ratio }
+import polyratio { DivisionByZero, Fraction, Loop, Ratio }
 import random
 
 // Each job takes a second or two at most, so this leaves room for a slow machine.
@@ -100,6 +100,32 @@ fn time_splitting(edit watch: Stopwatch) {
   }
 }
 
+// Returns a ratio whose coefficients are positive, with six digits.
+fn six_digit_part(edit rng: random.Rng, zeros: Size, poles: Size) -> Ratio {
+  coefficients = List.filled_by(zeros + poles + 2, _ => rng.below(900_000) + 100_000)
+  Ratio.from_ints(coefficients[..zeros + 1], coefficients[zeros + 1..])
+}
+
+// A loop of order 20 has to give its ranges in time however it's divided into parts. The more parts
+// there are, the longer the coefficients of their product.
+fn time_tuning(edit watch: Stopwatch) {
+  var rng = random.new(1)
+  for (zeros, poles) in [(20, 20), (19, 20), (4, 4), (2, 2), (1, 2), (1, 1), (0, 1)] {
+    tuned = Loop(List.filled_by(20 / poles, _ => six_digit_part(edit rng, zeros, poles)))
+    name = "a loop of order 20, whose parts have {zeros} zeros and {poles} poles"
+    printed = watch.time(name, () => "{tuned.stable_gains()}")
+
+    // Such a part is stable by itself, so the loop is too at a gain of 0.
+    if poles <= 2 and printed == "no gain" { panic("the loop has lost its range") }
+  }
+
+  // Here the gains that matter differ by a factor of over 10^200.
+  lopsided = Loop(List.filled_by(20, at => Ratio.from_ints([1, 999_999 - at], [500_000 + at, 1])))
+  printed =
+    watch.time("a loop whose poles and zeros are far apart", () => "{lopsided.stable_gains()}")
+  if printed == "no gain" { panic("the loop has lost its range") }
+}
+
 fn main() -> u8 {
   var watch = Stopwatch {}
   network = watch.time("a ladder of 40 parts", () => ladder(40))
@@ -109,6 +135,7 @@ fn main() -> u8 {
   parts = watch.time("a delayed filter, split", () => delayed_filter(2_000).partial_fractions())
   if parts.terms.size != 2_001 { panic("the filter has the wrong terms") }
   time_splitting(edit watch)
+  time_tuning(edit watch)
 
   if watch.is_too_slow { 1 } else { 0 }
 }
