@@ -33,6 +33,11 @@ pub fn Irrational.compare(self, point: Fraction) -> Int { @root.compare(point) }
 
 // Returns the multiples of `width` that are just below and just above this number.
 pub fn Irrational.bounds(self, width: Fraction) -> (Fraction, Fraction) fails WidthNotPositive {
+  claim fails == (width.value().sign() <= 0)
+  claim if succeeds {
+    result.1.value().equals(result.0.value().plus(width.value()))
+  }
+
   if width.sign() <= 0 { fail WidthNotPositive {} }
   below = @root.round_down(width)
   (below, below.add(width))

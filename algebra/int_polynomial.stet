@@ -193,6 +193,7 @@ pub fn IntPolynomial.scale(self, factor: Integer) -> IntPolynomial {
 
 pub fn IntPolynomial.neg(self) -> IntPolynomial {
   claim every x: Int { result.at(x) == -@at(x) }
+  claim every z: Point { result.is_zero_at(z) == @is_zero_at(z) }
 
   @scale(Integer.from_int(-1))
 }

@@ -36,6 +36,29 @@ pub proof fn product_roots(product: IntPolynomial, a: IntPolynomial, b: IntPolyn
   point.product_roots(product.formal(), a.formal(), b.formal(), z)
 }
 
+pub proof fn shared_roots(
+  sum: IntPolynomial,
+  a: IntPolynomial,
+  p: Int,
+  b: IntPolynomial,
+  q: Int,
+  z: Point,
+) {
+  require every x: Int { sum.at(x) == p * a.at(x) + q * b.at(x) }
+  claim if a.is_zero_at(z) and b.is_zero_at(z) { sum.is_zero_at(z) }
+
+  formula = a.formal().scaled(p).plus(b.formal().scaled(q))
+  prove every x: Int { sum.at(x) == formula.at(x) } by {
+    formal_values(a, x)
+    formal_values(b, x)
+  }
+
+  same_roots(sum, formula, z)
+  if a.is_zero_at(z) and b.is_zero_at(z) {
+    point.shared_roots(formula, a.formal(), p, b.formal(), q, z)
+  }
+}
+
 pub proof fn scaled_roots(scaled: IntPolynomial, factor: Int, a: IntPolynomial, z: Point) {
   require factor != 0, every x: Int { scaled.at(x) == factor * a.at(x) }
   claim scaled.is_zero_at(z) == a.is_zero_at(z)

@@ -45,6 +45,31 @@ pub proof fn product_roots(product: Formal, a: Formal, b: Formal, point: Point) 
   scaled_roots(product, 1, a.times(b), point)
 }
 
+pub proof fn shared_roots(sum: Formal, a: Formal, p: Int, b: Formal, q: Int, point: Point) {
+  require every x: Whole { sum.at(x.value) == p * a.at(x.value) + q * b.at(x.value) }
+  require point.is_root_of(a), point.is_root_of(b)
+  claim point.is_root_of(sum)
+
+  prove every of_a: Quotient {
+    every of_b: Quotient {
+      if is_quotient(of_a, a, point.minimal) and is_quotient(of_b, b, point.minimal) {
+        divides(point.minimal, sum)
+      }
+    }
+  } by {
+    found = Quotient {
+      whole: of_a.whole.scaled(p * of_b.divisor).plus(of_b.whole.scaled(q * of_a.divisor)),
+      divisor: of_a.divisor * of_b.divisor,
+    }
+
+    prove every x: Whole {
+      found.divisor * sum.at(x.value) == point.minimal.at(x.value) * found.whole.at(x.value)
+    }
+
+    divides_by(point.minimal, sum, found)
+  }
+}
+
 pub proof fn raised_roots(a: Formal, exponent: Int, point: Point) {
   claim point.is_root_of(a.raised(exponent)) == (point.is_root_of(a) and exponent > 0)
 

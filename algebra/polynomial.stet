@@ -4,6 +4,7 @@ import ./formal
 import ./fraction { DivisionByZero, Fraction, lowest_terms }
 import ./int_polynomial { IntPolynomial }
 import ./integers { exact_quotient, gcd, is_one }
+import ./point { Point }
 import ./rational { Rational, whole_number }
 import ./routh
 
@@ -25,6 +26,8 @@ pub fn over(whole: IntPolynomial, divisor: Integer) -> Polynomial {
   claim every x: Int {
     result.at(x).equals(Rational { top: whole.at(x), bottom: divisor.value() })
   }
+
+  claim every z: Point { result.whole.is_zero_at(z) == whole.is_zero_at(z) }
 
   common = whole.common_divisor(divisor).mul_int(divisor.sign())
   Polynomial { whole: whole.unscale(common), divisor: exact_quotient(divisor, common) }
