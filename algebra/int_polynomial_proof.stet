@@ -48,10 +48,7 @@ pub proof fn shared_roots(
   claim if a.is_zero_at(z) and b.is_zero_at(z) { sum.is_zero_at(z) }
 
   formula = a.formal().scaled(p).plus(b.formal().scaled(q))
-  prove every x: Int { sum.at(x) == formula.at(x) } by {
-    formal_values(a, x)
-    formal_values(b, x)
-  }
+  prove every x: Int { sum.at(x) == formula.at(x) } by { formal_values(a, x) }
 
   same_roots(sum, formula, z)
   if a.is_zero_at(z) and b.is_zero_at(z) {

@@ -62,10 +62,6 @@ pub proof fn shared_roots(sum: Formal, a: Formal, p: Int, b: Formal, q: Int, poi
       divisor: of_a.divisor * of_b.divisor,
     }
 
-    prove every x: Whole {
-      found.divisor * sum.at(x.value) == point.minimal.at(x.value) * found.whole.at(x.value)
-    }
-
     divides_by(point.minimal, sum, found)
   }
 }

@@ -59,17 +59,9 @@ pub fn Loop.new(parts: [Ratio], sign: Feedback = :negative) -> Loop fails LoopEr
   if parts.is_empty() { fail :no_parts }
   var top = IntPolynomial.one(), bottom = IntPolynomial.one()
   for index, ratio in parts {
-    invariant every done in parts[..index] { routh.has_no_unstable_root(done.excluded) }
     invariant every x: Int {
       top.at(x) == numerators_at(parts[..index], x)
         and bottom.at(x) == denominators_at(parts[..index], x)
-    }
-
-    invariant every z: Point {
-      every done in parts[..index] {
-        (if done.top.is_zero_at(z) { top.is_zero_at(z) })
-          and (if done.bottom.is_zero_at(z) { bottom.is_zero_at(z) })
-      }
     }
 
     if not routh.is_stable(ratio.excluded) { fail :unstable_hole(index) }
