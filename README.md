@@ -1,5 +1,5 @@
 # polyratio
-A Stet package for ratios of polynomials in one variable, as in filters, feedback loops and counting formulas. It cancels common factors, and remembers the holes that this leaves. It has limits, partial fractions and Routh's stability test. Every number is an exact fraction of any size.
+A Stet package for ratios of polynomials in one variable, as in filters, feedback loops and counting formulas. It cancels common factors, and remembers the holes that this leaves. It has limits, partial fractions and Routh's stability test, and it finds all the gains at which a loop is stable. Every number is an exact fraction of any size.
 
 Add it to your project with `stet add PATH/TO/THIS/FOLDER local/polyratio`.
 
@@ -27,10 +27,57 @@ fn main() {
 
 demo/main.stet is a longer program, which tunes a motor's position loop.
 
-## The calls
+## Tuning a loop
+Give a `Loop` the ratios in series around it, in any order. N is the product of their numerators and D of their denominators, with nothing canceled between parts. At a gain K, the loop's modes are the roots of D + KN.
+
+```stet
+import local/polyratio { Fraction, Loop, Ratio }
+
+fn main() {
+  // The controller (s - 1)/(s + 2) only hides this plant's unstable pole.
+  plant = Ratio.from_ints([1], [1, -1])
+  hiding = Loop.new([Ratio.from_ints([1, -1], [1, 2]), plant])
+  Console.print(hiding.verdict(Fraction.from_int(1)).text_in("s"))  // a hidden mode in s - 1
+  Console.print("{hiding.stable_gains()}")  // no gain
+
+  // A PID controller moves it, even through a slow sensor.
+  pid = Ratio.from_ints([1, 2, 5], [1, 0])
+  tuned = Loop.new([pid, plant, Ratio.from_ints([10], [1, 10])])
+  Console.print("{tuned.stable_gains()}")  // K > 3/5
+  Console.print("{tuned.verdict(Fraction.from_int(1))}")  // stable
+  Console.print(tuned.characteristic(Fraction.from_int(1)).text_in("s"))  // s^3 + 19s^2 + 10s + 50
+
+  // This loop has a second range, and two irrational ends.
+  gains = Loop.new([Ratio.from_ints([1, 1, 6], [1, 1, 1, 0])]).stable_gains()
+  Console.print("{gains}")  // 0 < K < 0.2679491924... or K > 3.732050807...
+  Console.print("{gains.contains(Fraction.parse("0.26795"))}")  // false
+  if gains.ranges[0].high is :irrational(end) {
+    (below, above) = end.bounds(Fraction.parse("0.001"))
+    Console.print("between {below} and {above}")  // between 267/1000 and 67/250
+  }
+}
+```
+
+**A pole that's canceled inside one part can go unseen.** For instance, (s - 1)/(s + 2) times 1/(s - 1)^2 has no hole to show what was canceled. So give the parts separately, and check an inner loop by itself.
+
+| To | Call |
+|-|-|
+| Describe a loop | `Loop.new(parts)`, or `Loop.new(parts, :positive)` for D - KN |
+| Read D + KN | `characteristic(gain)` |
+| Check a gain | `verdict(gain)` gives the first that fits of `:hidden_mode(factor)`, `:ill_posed`, `:stable` and `:unstable` |
+| Get the stable gains | `stable_gains()` has `contains(gain)`, and `ranges` in rising order. Each is open, from `low` to `high`, and two may share an end |
+| Read an end | It's `:minus_infinity`, `:exact(fraction)`, `:irrational(number)` or `:plus_infinity`. Its `compare(fraction)` is -1, 0 or 1 as it's less, equal or greater |
+| Bound an irrational end | `number.bounds(width)` gives a fraction below it and one above it, `width` apart. It fails with `WidthNotPositive` for 0 or less |
+
+- `Loop.new` fails with a `LoopError`, which is the first that fits of `:no_parts`, `:unstable_hole(index)` and `:improper`, where N has a higher degree than D. The index counts from 0, and names the first part with a hole on or right of the imaginary axis. That hole could be a hidden mode or just the trace of an inner loop, so check the part and then pass its `without_holes()`.
+- A loop has a hidden mode if N and D share a root on or right of the axis, and `factor` is their greatest common factor. It's ill-posed at a gain where D + KN is zero or has a lower degree than D.
+- The ranges of a loop of order 20 with six-digit coefficients usually take under half a second. Twenty parts whose poles and zeros are all far apart take two. `Loop.new` also tests each part's holes, which is slow if they've piled up (see below).
+
+## The other calls
 | To | Call |
 |-|-|
 | Make a number | `Fraction.parse("-0.25")` or `"2/3"`, `from_int(n)`, `from_ints(n, d)`, or `new(n, d)` with big integers |
+| Compare two numbers | `a.compare(b)` is -1, 0 or 1 |
 | Make a polynomial | `Polynomial.new(fractions)` or `from_ints(ints)`, with the highest power first |
 | Make a ratio | `Ratio.new(numerator, denominator)`, `from_ints(ints, ints)`, `from_polynomial(p)`, `constant(fraction)`, `from_int(n)`, `variable()` |
 | Do arithmetic | `add`, `sub`, `mul`, `div`, `neg`, `reciprocal`, `pow` |
@@ -45,14 +92,14 @@ demo/main.stet is a longer program, which tunes a motor's position loop.
 | Print it | `"{ratio}"`, or `text_in("s")` for another variable |
 
 - A result is undefined wherever its formula is, and `==` compares holes too. So `x/x` isn't 1 until you call `without_holes()`. A call whose result would be defined nowhere fails with `DivisionByZero`.
-- **A canceled pole doesn't count against stability.** If `holes().is_stable()` is true too, then no unstable pole was canceled. A closed loop also has holes at the poles of its parts, so that test can be false for a sound loop around an unstable plant.
+- **A canceled pole doesn't count against stability.** If `holes().is_stable()` is true too, then no unstable pole was canceled. A closed loop also has holes at the poles of its parts, so that test can be false for a sound loop around an unstable plant. A `Loop` tells the two apart.
 - Partial fractions are over square-free factors, so poles of the same order stay together: `1/(x^2 - 1)` is one term.
 - There's no limit on size, so bound any degree or exponent that comes from outside. With nine-digit coefficients, arithmetic at degree 1,000 takes under a second, and partial fractions at degree 240 take two or three. The stability test takes one or two seconds for (x + 1)(x + 2)…(x + 160).
 - Holes pile up over a long chain of steps. A ladder of 40 coils and capacitors has 780, and takes under a second, but one of 80 takes ten. `holes().is_stable()` takes over ten seconds with just 190. If you don't need the holes, call `without_holes()` after each step.
 
 ## What's proved
 The proofs cover calls that return. "At every Int" is more points than a polynomial has terms, so it pins a ratio's values down.
-- **Fractions.** Adding, subtracting, multiplying and dividing them is exact.
+- **Fractions.** Adding, subtracting, multiplying, dividing and comparing them is exact.
 - **Your coefficients.** `Polynomial.new` and `from_ints`, and each way to make a ratio, give the value that your coefficients have at every Int. `coefficients()` has the polynomial's values too.
 - **Values.** `add`, `sub`, `mul`, `div`, `neg`, `reciprocal`, `pow`, `substitute` and `feedback` give their formula's value at every Int where the formula has one.
 - **Holes.** Those calls, and each way to make a ratio, give a result that's undefined exactly where its formula is. That's at every complex number, so no irrational or complex hole is forgotten, and none is invented.
@@ -61,11 +108,12 @@ The proofs cover calls that return. "At every Int" is more points than a polynom
 - **Limits.** One at a value or a hole is exact. One at a pole has the sign that the pole's order and the other factors give, and one at infinity is what the highest terms give.
 - **Partial fractions.** They add back to the ratio's value at every Int that isn't a pole, and carry the same holes. Their `sum()` has the ratio's value at every Int where it has one. Away from the ratio's poles, it's undefined at exactly the same complex numbers.
 - **Stability.** A stable verdict means that there's no pole on or right of the imaginary axis, even an irrational one such as i√2.
+- **Loops.** `characteristic` is D + KN, or D - KN, for the parts that you gave, and every root that cancels between parts is one of its roots. A `:stable` verdict means that it has no root on or right of the axis, and no lower a degree than D. No part of a loop that's accepted has a hole there. Each root of a hidden mode's factor is a root of both N and D. The stable gains are only tested.
 
 ### Where the proofs stop
 The prover has only integers, so three steps are textbook facts that it doesn't check.
 - The claims on holes name a complex number by its minimal polynomial, and rely on that being prime (algebra/point.stet). It's only proved for fractions.
-- The stability claim says that the denominator stays a fixed distance from zero at every `a + bi` with fractions `a >= 0` and `b` (algebra/routh_proof.stet). That rules out the other roots because a polynomial is continuous.
+- The stability claims say that the polynomial stays a fixed distance from zero at every `a + bi` with fractions `a >= 0` and `b` (algebra/routh_proof.stet). That rules out the other roots because a polynomial is continuous.
 - The claims on limits are the usual rules about orders and highest terms. They don't say that nearby values approach the limit, which is only tested.
 
 ## What's checked on every call
@@ -77,6 +125,8 @@ A bug in one of these would panic, and not give a wrong answer. The proofs rely 
 ## What's only tested
 - That canceling is complete, that fractions are in lowest terms, and that `holes()` has each hole once and no pole. So it's only tested that `==` is true of equal ratios, and that `sum()` has every one of the ratio's poles. What's canceled is proved to be a common factor, but not to be the greatest. The tests check canceling with Euclid's algorithm, and compare each operation with a model that works its formula out at rational, irrational and complex points.
 - That a stable ratio is called stable. The tests build polynomials from known roots, including irrational ones, ones on the imaginary axis and ones within 10^-45 of it.
+- That a loop gets the right refusal, and the first verdict that fits. The tests compare the verdicts with a plain model of their definitions.
+- That a gain lies in the ranges exactly when its verdict is stable, that the ends are exact, and that their bounds and digits are true. The method rests on Orlando's formula and Descartes's rule of signs (algebra/critical_gains.stet and algebra/real_roots.stet). The tests compare the ranges with the verdicts of generated loops, at each end or within 10^-70 on both sides of it, and try ends that are 10^-100 apart.
 - That the partial fractions' terms are as simple as promised, and are in order.
-- That calls end and don't panic. test/speed.stet puts a time limit on long chains of steps, long sums and poles of high order.
+- That calls end and don't panic. test/speed.stet puts a time limit on long chains of steps, long sums, poles of high order and loops of order 20.
 - `has_holes()`, parsing and printing.
