@@ -71,7 +71,7 @@ fn main() {
 
 - `Loop.new` fails with a `LoopError`, which is the first that fits of `:no_parts`, `:unstable_hole(index)` and `:improper`, where N has a higher degree than D. The index counts from 0, and names the first part with a hole on or right of the imaginary axis. That hole could be a hidden mode or just the trace of an inner loop, so check the part and then pass its `without_holes()`.
 - A loop has a hidden mode if N and D share a root on or right of the axis, and `factor` is their greatest common factor. It's ill-posed at a gain where D + KN is zero or has a lower degree than D.
-- The ranges of a loop of order 20 with six-digit coefficients usually take under half a second. Twenty parts whose poles and zeros are all far apart take two. `Loop.new` also tests each part's holes, which is slow if they've piled up (see below).
+- The ranges of a loop of order 20 with six-digit coefficients usually take under half a second. Twenty parts whose poles and zeros are all far apart take two, and forty parts can take twenty. `Loop.new` also tests each part's holes, which is slow if they've piled up (see below).
 
 ## The other calls
 | To | Call |
