@@ -297,8 +297,13 @@ pub proof fn evaluate_agrees_with_is_defined_at(ratio: Ratio, point: Fraction) {
 
 // Returns true if every pole has a negative real part, so a pole on the imaginary axis isn't
 // stable. A factor that was canceled isn't a pole. To test those too, call `holes().is_stable()`.
+// This is the test for a ratio in s. For one in z, call `is_stable_sampled`.
 pub fn Ratio.is_stable(self) -> Bool {
   claim if result { routh.has_no_unstable_root(@bottom) }
 
   routh.is_stable(@bottom)
 }
+
+// The test for a sampled filter, in z. Returns true if every pole is inside the unit circle, so a
+// pole on the circle isn't stable. To test the holes too, call `holes().is_stable_sampled()`.
+pub fn Ratio.is_stable_sampled(self) -> Bool { routh.is_stable_sampled(@bottom) }

@@ -60,6 +60,20 @@ pub fn is_stable(polynomial: IntPolynomial) -> Bool {
   true
 }
 
+// Returns true if every root is inside the unit circle.
+//
+// z = (1 + s)/(1 - s) takes the left half of the plane to the inside of the circle, so this puts
+// that in place of z and tests the roots in s.
+pub fn is_stable_sampled(polynomial: IntPolynomial) -> Bool {
+  if polynomial.is_zero() { return false }
+  one = Integer.from_int(1)
+  (top, bottom) = (IntPolynomial.new([one, one]), IntPolynomial.new([one, one.neg()]))
+  in_s = polynomial.substitute(top, bottom, polynomial.degree())
+
+  // No s gives z = -1. A root there is on the circle, and only shows as a lower degree.
+  in_s.degree() == polynomial.degree() and is_stable(in_s)
+}
+
 // Keeps the even powers if `parity` is 0, and the odd ones if it's 1.
 fn every_other_term(polynomial: IntPolynomial, parity: Int) -> IntPolynomial {
   claim every power: Int {

@@ -1,0 +1,132 @@
+import polyratio { Fraction, Polynomial, Ratio }
+import ./samples { fraction, product, ratio }
+
+fn passes(coefficients: [Int]) -> Bool { Polynomial.from_ints(coefficients).is_stable_sampled() }
+
+fn one_over(denominator: Polynomial) -> Ratio { Ratio(Polynomial.from_ints([1]), denominator) }
+
+// Returns 1 over the polynomial that has these decimals as its coefficients.
+fn all_pole(coefficients: [Str]) -> Ratio {
+  one_over(Polynomial.new(coefficients.map(each => Fraction.parse(each))))
+}
+
+test "the two tests ask different questions" {
+  (smoother, growing) = (ratio([2, 0], [2, -1]), ratio([1], [1, 2]))
+  expect smoother.is_stable_sampled() and not smoother.is_stable()
+  expect not growing.is_stable_sampled() and growing.is_stable()
+}
+
+test "each pole has to be inside, and not just their product" {
+  expect all_pole(["1", "-1.8", "0.81"]).is_stable_sampled()
+  expect not all_pole(["1", "-1", "-1"]).is_stable_sampled()
+  expect not all_pole(["1", "-2.1", "0.2"]).is_stable_sampled()
+}
+
+test "poles are judged rightly within 10^-30 of the circle" {
+  expect all_pole(["1", "0", "0.{"9".repeat(30)}"]).is_stable_sampled()
+  expect not all_pole(["1", "0", "1.{"0".repeat(29)}1"]).is_stable_sampled()
+}
+
+test "rounding its coefficients can make a filter unstable" {
+  expect all_pole(["1", "-3.92", "5.7624", "-3.764768", "0.92236816"]).is_stable_sampled()
+  expect not all_pole(["1", "-3.92", "5.762", "-3.765", "0.922"]).is_stable_sampled()
+}
+
+test "zeros don't count, and a ratio with no poles is stable" {
+  expect ratio([1, 1, 1], [3, 0, 0]).is_stable_sampled()
+  expect ratio([0]).is_stable_sampled() and ratio([5]).is_stable_sampled()
+  expect ratio([1, 0, 0]).is_stable_sampled()
+}
+
+test "a canceled pole doesn't count, but can be found among the holes" {
+  hidden = ratio([1, -2], [2, -5, 2])
+  expect hidden.is_stable_sampled() and not hidden.holes().is_stable_sampled()
+
+  // This is a moving average too, written with a pole on the circle that cancels.
+  average = ratio([1, 0, 0, -1], [3, -3, 0, 0])
+  expect average.is_stable_sampled() and not average.holes().is_stable_sampled()
+}
+
+test "constants have no roots, and zero has them all" {
+  expect passes([7]) and passes([-7]) and not passes([0])
+}
+
+test "feedback is stable right up to its critical gain, and not at it" {
+  plant = all_pole(["1", "-1/2", "0"])
+  for (gain, expected) in [("0.9", true), ("1", false), ("1.1", false)] {
+    expect plant.feedback(Ratio.constant(Fraction.parse(gain))).is_stable_sampled() == expected
+  }
+}
+
+test "one pole in forty decides" {
+  others = product(List.filled_by(39, at => ([41, -1 - at], 1)))
+  (last, expected) = each((40, true), (41, false), (42, false), (-40, true), (-41, false))
+  expect one_over(others.mul(Polynomial.from_ints([41, -last]))).is_stable_sampled() == expected
+}
+
+test "a pole on the circle isn't stable, even at -1, which no s stands for" {
+  factor: List<Int> = each([1, 1], [1, -1], [1, 0, -1], [1, 0, 1], [1, 1, 1], [5, -6, 5])
+  tried = product([(factor, each(1, 2, 3)), ([2, -1], each(0, 1, 2))])
+  expect not tried.is_stable_sampled() and not one_over(tried).is_stable_sampled()
+}
+
+test "every small cubic follows Jury's rule" {
+  for a in 1..=5 {
+    for b in -5..=5 {
+      for c in -5..=5 {
+        for d in -5..=5 {
+          expected = a + c > (b + d).abs() and a * a - d * d > (a * c - b * d).abs()
+          expect passes([a, b, c, d]) == expected and passes([-a, -b, -c, -d]) == expected
+        }
+      }
+    }
+  }
+}
+
+// The roots are (real ± sqrt(-spread)) / scale, or just real / scale if there's no spread.
+type Roots { real: Int, spread: u8?, scale: Int } where -9 <= real <= 9 and 1 <= scale <= 19
+
+fn Roots.factor(self) -> List<Int> {
+  spread = @spread else return [@scale, -@real]
+  [@scale * @scale, -2 * @scale * @real, @real * @real + spread]
+}
+
+// The square of the roots' distance from 0, times that of the scale.
+fn Roots.reach(self) -> Int { @real * @real + (@spread else 0) }
+
+fn moved_inside(all: [Roots]) -> Polynomial {
+  inside = all.first_items(12).map(roots => Roots { ..roots, scale: roots.reach().isqrt() + 1 })
+  product(inside.map(roots => (roots.factor(), 1)))
+}
+
+test "the verdict follows the roots that a polynomial was built from" (
+  others: [Roots],
+  last: Roots,
+) {
+  // All but the last are moved inside, so that one root decides.
+  stable = moved_inside(others)
+  expect stable.is_stable_sampled()
+  for scale in [last.scale, max(1, last.reach().isqrt())] {
+    tried = stable.mul(product([(Roots { ..last, scale }.factor(), each(1, 2))]))
+    expected = last.reach() < scale * scale
+    expect tried.is_stable_sampled() == expected
+    expect Ratio(Polynomial.new([fraction(-1, 3)]), tried).is_stable_sampled() == expected
+  }
+}
+
+test "roots are judged rightly however near the circle they are, all the way around it" (
+  others: [Roots],
+) {
+  // The roots of z^order ± size are evenly spaced, and mostly irrational.
+  (order, sign) = (each(1, 2, 5), each(1, -1))
+  stable = moved_inside(others.first_items(3))
+  raised = product([([sign, 0], 1), ([1, 0], order - 1)])
+  for (size, expected) in [
+    ("0.{"9".repeat(100)}", true),
+    ("1", false),
+    ("1.{"0".repeat(99)}1", false),
+  ] {
+    tried = stable.mul(raised.add(Polynomial.new([Fraction.parse(size)])))
+    expect tried.is_stable_sampled() == expected
+  }
+}
