@@ -126,6 +126,31 @@ fn time_tuning(edit watch: Stopwatch) {
   if printed == "no gain" { panic("the loop has lost its range") }
 }
 
+// Returns 1/(z - pole), where the pole is `start` and then random digits.
+fn lag(edit rng: random.Rng, start: Str, digits: Size) -> Ratio {
+  var pole = copy start
+  for _ in 0..digits { pole.add_int(rng.below(9) + 1) }
+  Ratio.variable().sub(Ratio.constant(Fraction.parse(pole))).reciprocal()
+}
+
+// A filter of order 40 has to be answered in time, even if its poles are long and only just inside
+// the circle, or outside it. Its coefficients have 40 times as many digits as a pole.
+fn time_sampled_stability(edit watch: Stopwatch) {
+  var rng = random.new(1)
+  for digits in [3, 30] {
+    (inside, outside) = ("0.{"9".repeat(digits)}", "1.{"0".repeat(digits)}")
+    var others = Ratio.from_int(1)
+    for _ in 0..39 { others = others.mul(lag(edit rng, inside, digits)) }
+    for start in [inside, outside] {
+      filter = others.mul(lag(edit rng, start, digits))
+      name = "a filter of order 40, whose last pole is near {start}"
+      if watch.time(name, () => filter.is_stable_sampled()) != (start == inside) {
+        panic("the filter has the wrong verdict")
+      }
+    }
+  }
+}
+
 fn main() -> u8 {
   var watch = Stopwatch {}
   network = watch.time("a ladder of 40 parts", () => ladder(40))
@@ -136,6 +161,7 @@ fn main() -> u8 {
   if parts.terms.size != 2_001 { panic("the filter has the wrong terms") }
   time_splitting(edit watch)
   time_tuning(edit watch)
+  time_sampled_stability(edit watch)
 
   if watch.is_too_slow { 1 } else { 0 }
 }
