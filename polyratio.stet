@@ -306,4 +306,8 @@ pub fn Ratio.is_stable(self) -> Bool {
 
 // The test for a sampled filter, in z. Returns true if every pole is inside the unit circle, so a
 // pole on the circle isn't stable. To test the holes too, call `holes().is_stable_sampled()`.
-pub fn Ratio.is_stable_sampled(self) -> Bool { routh.is_stable_sampled(@bottom) }
+pub fn Ratio.is_stable_sampled(self) -> Bool {
+  claim if result { routh.has_no_outer_root(@bottom) }
+
+  routh.is_stable_sampled(@bottom)
+}

@@ -197,7 +197,11 @@ pub fn Polynomial.is_stable(self) -> Bool {
 }
 
 // Returns true if every root is inside the unit circle. That's so of any constant but zero.
-pub fn Polynomial.is_stable_sampled(self) -> Bool { routh.is_stable_sampled(@whole) }
+pub fn Polynomial.is_stable_sampled(self) -> Bool {
+  claim if result { routh.has_no_outer_root(@whole) }
+
+  routh.is_stable_sampled(@whole)
+}
 
 pub fn Polynomial.neg(self) -> Polynomial {
   claim every x: Int { result.at(x) == @at(x).negated() }
