@@ -42,7 +42,7 @@ spec fn times_line(a: Formal, slope: Int) -> Formal {
   a.plus(:terms(0, a.scaled(slope)))
 }
 
-// (1 - s)^degree.
+// Returns (1 - s)^degree.
 spec fn falling(degree: Int) -> Formal {
   claim result.size() == max(0, degree) + 1
 
@@ -89,7 +89,7 @@ proof fn line_values(line: IntPolynomial, x: Int) {
   claim line.at(x) == line.term(0) + line.term(1) * x
 }
 
-// Agreeing at whole numbers, `in_s` and the formula agree at complex ones too.
+// `in_s` and the formula agree at whole numbers, so they agree at complex ones too.
 proof fn substitution_is_mapped(
   in_z: IntPolynomial,
   in_s: IntPolynomial,
@@ -109,7 +109,6 @@ proof fn substitution_is_mapped(
   formula = mapped(in_z.formal())
   difference = in_s.formal().plus(formula.scaled(-1))
   prove every s in 0..1 << 62 { difference.at(s) == 0 or falling(1).at(s) == 0 } by {
-    falling_values(1, s)
     if s != 1 {
       prove is_mapped(in_z, in_s, s)
       int_polynomial.formal_values(in_s, s)
@@ -120,7 +119,6 @@ proof fn substitution_is_mapped(
   }
 
   formal.too_many_shared_roots(difference, falling(1), 1 << 62)
-  prove not falling(1).is_zero()
   zero_over(difference, top, bottom, degree)
   plus_over(in_s.formal(), formula.scaled(-1), top, bottom, degree)
   scaled_over(formula, -1, top, bottom, degree)
@@ -333,17 +331,13 @@ proof fn changes_slowly(a: Formal, z: OuterPoint, nearness: Int) {
   claim nearness * change_from_minus_one(a, z).norm()
     <= steepness(a) * square(z.bottom.power(a.size() - 1))
 
-  if a is :terms(_, rest) {
-    if rest is :zero {
-      prove change_from_minus_one(a, z) == real(0)
-    } else {
-      changes_slowly(rest, z, nearness)
-      (before, scale) = (change_from_minus_one(rest, z), z.bottom.power(rest.size() - 1))
-      prove z.bottom.power(a.size() - 1) == z.bottom * scale
-      prove change_from_minus_one(a, z)
-        == z.top.times(before).plus(z.top.plus(real(z.bottom)).scaled(rest.at(-1) * scale))
-      next_change_is_small(z, nearness, before, steepness(rest), rest.at(-1), scale)
-    }
+  if a is :terms(_, rest) and rest is not :zero {
+    changes_slowly(rest, z, nearness)
+    (before, scale) = (change_from_minus_one(rest, z), z.bottom.power(rest.size() - 1))
+    prove z.bottom.power(a.size() - 1) == z.bottom * scale
+    prove change_from_minus_one(a, z)
+      == z.top.times(before).plus(z.top.plus(real(z.bottom)).scaled(rest.at(-1) * scale))
+    next_change_is_small(z, nearness, before, steepness(rest), rest.at(-1), scale)
   }
 }
 
@@ -383,10 +377,7 @@ proof fn norm_of_a_product(a: Complex, b: Complex) {
 proof fn norm_of_a_power(a: Complex, exponent: Int) {
   claim a.power(exponent).norm() == a.norm().power(exponent)
 
-  if exponent > 0 {
-    norm_of_a_power(a, exponent - 1)
-    norm_of_a_product(a, a.power(exponent - 1))
-  }
+  if exponent > 0 { norm_of_a_power(a, exponent - 1) }
 }
 
 // z counts as near -1 if the square of its distance is at most 1 over this.
@@ -415,10 +406,7 @@ proof fn small_change_leaves_half(value: Complex, start: Int, scale: Int, steep:
 
   claim 4 * value.norm() >= square(scale)
 
-  prove 4 * change.norm() <= square(scale)
-  norm_of_a_sum(value, change.scaled(-1))
   prove square(start * scale) <= 2 * value.norm() + 2 * change.norm()
-  scale_both(1, square(start), square(scale))
 }
 
 // s is (z - 1)/(z + 1), with both parts multiplied by the conjugate of z + 1.
@@ -457,10 +445,11 @@ proof fn is_not_small_far_from_minus_one(
   scaled_value_is_value_over(in_s, s, 0)
   substitution_is_mapped(in_z, in_s, s.top, s.bottom)
   mapped_over(in_z.formal(), pair)
+
+  // The two values differ by a power of `common`, which is only small near -1.
   prove scaled_value(in_s, s, degree + 1) == pair.common.power(degree).times(value)
   norm_of_a_product(pair.common.power(degree), value)
   norm_of_a_power(pair.common, degree)
-  prove pair.common.norm() == 4 * z.gap()
   prove margin * scaled_value(in_s, s, degree + 1).norm() >= unit(s, degree + 1)
   gap_cancels(margin, value.norm(), z.gap(), z.bottom, nearness, degree)
 }
@@ -475,9 +464,7 @@ proof fn gap_cancels(margin: Int, norm: Int, gap: Int, bottom: Int, nearness: In
   power_of_product(nearness, gap, degree)
   power_of_product(bottom, bottom, degree)
   power_grows_with_base(square(bottom), nearness * gap, degree)
-  prove gap.power(degree) > 0
   prove margin * 4.power(degree) * norm >= gap.power(degree)
-  scale_both(gap.power(degree), margin * 4.power(degree) * norm, nearness.power(degree))
 }
 
 proof fn margin_carries_to_z(in_z: IntPolynomial, in_s: IntPolynomial) {
@@ -498,17 +485,12 @@ proof fn margin_carries_to_z(in_z: IntPolynomial, in_s: IntPolynomial) {
     prove every z: OuterPoint {
       both.value * value_over(a, z.top, z.bottom, degree).norm() >= square(z.bottom.power(degree))
     } by {
-      norm = value_over(a, z.top, z.bottom, degree).norm()
       if nearness_for(a) * z.gap() <= square(z.bottom) {
         is_not_small_near_minus_one(a, z)
-        scale_both(4, both.value, norm)
       } else {
         is_not_small_far_from_minus_one(in_z, in_s, margin.value, nearness_for(a), z)
-        scale_both(far, both.value, norm)
       }
     }
-
-    prove has_outer_margin(a, both.value)
   }
 }
 
