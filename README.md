@@ -1,5 +1,5 @@
 # polyratio
-A Stet package for ratios of polynomials in one variable, as in filters, feedback loops and counting formulas. It cancels common factors, and remembers the holes that this leaves. It has limits, partial fractions and Routh's stability test, and it finds all the gains at which a loop is stable. Every number is an exact fraction of any size.
+A Stet package for ratios of polynomials in one variable, as in filters, feedback loops and counting formulas. It cancels common factors, and remembers the holes that this leaves. It has limits, partial fractions and stability tests for continuous and sampled systems, and it finds all the gains at which a loop is stable. Every number is an exact fraction of any size.
 
 Add it to your project with `stet add PATH/TO/THIS/FOLDER local/polyratio`.
 
@@ -27,8 +27,42 @@ fn main() {
 
 demo/main.stet is a longer program, which tunes a motor's position loop.
 
+## Testing a sampled filter
+A ratio doesn't know whether it's in s or in z, so choose the test that suits it. A pole on the boundary fails either one.
+
+| The ratio is | Call | It's true if every pole is |
+|-|-|-|
+| A continuous system, in s | `is_stable()` | left of the imaginary axis |
+| A sampled filter, in z | `is_stable_sampled()` | inside the unit circle |
+
+```stet
+import local/polyratio { Fraction, Polynomial, Ratio }
+
+fn all_pole(denominator: [Str]) -> Ratio {
+  Ratio.new(Polynomial.from_ints([1]), Polynomial.new(denominator.map(c => Fraction.parse(c))))
+}
+
+fn main() {
+  // This filter has four poles at 0.98. Rounding it to three places moves one outside the circle.
+  exact = all_pole(["1", "-3.92", "5.7624", "-3.764768", "0.92236816"])
+  rounded = all_pole(["1", "-3.92", "5.762", "-3.765", "0.922"])
+  Console.print("{exact.is_stable_sampled()}")  // true
+  Console.print("{rounded.is_stable_sampled()}")  // false
+
+  // In (z - 2)/(2z^2 - 5z + 2), the pole at 2 cancels. A polynomial has the test too.
+  hiding = Ratio.from_ints([1, -2], [2, -5, 2])
+  Console.print("{hiding.is_stable_sampled()}")  // true
+  Console.print("{hiding.holes().is_stable_sampled()}")  // false
+}
+```
+
+- Coefficients are for powers of z, and not of 1/z. If yours are for 1/z, add zeros to the end of the shorter list until both are as long. So 1/(1 - 0.5/z) is `[1, 0]` over `[1, -0.5]`.
+- A filter of order 40 takes under a second with coefficients of 1,000 digits, and about two with 4,000.
+
 ## Tuning a loop
 Give a `Loop` the ratios in series around it, in any order. N is the product of their numerators and D of their denominators, with nothing canceled between parts. At a gain K, the loop's modes are the roots of D + KN.
+
+**A `Loop` is in s, so its verdicts and gains aren't for sampled systems.** For a loop in z, close it with `feedback` at the gain that you want, and call `is_stable_sampled()` on the result. That doesn't see a pole that cancels.
 
 ```stet
 import local/polyratio { Fraction, Loop, Ratio }
@@ -88,11 +122,11 @@ fn main() {
 | Evaluate it | `evaluate(point)` gives `:value(v)`, `:hole(limit)` or `:pole(order)` |
 | Take a limit | `limit_from_left(point)`, `limit_from_right(point)`, `limit_at_plus_infinity()` and `limit_at_minus_infinity()` give `:finite(v)`, `:plus_infinity` or `:minus_infinity`. `limit_at(point)` is none if the two sides disagree |
 | Split it | `partial_fractions()` has a `polynomial`, `terms` of the form `numerator / factor^power`, and the `holes`. Its `sum()` is the ratio again |
-| Test its stability | `is_stable()` is true if every root of the denominator has a negative real part. A polynomial has it too |
+| Test its stability | `is_stable()` is true if every root of the denominator has a negative real part, and `is_stable_sampled()` if every one is inside the unit circle. A polynomial has both, for its own roots |
 | Print it | `"{ratio}"`, or `text_in("s")` for another variable |
 
 - A result is undefined wherever its formula is, and `==` compares holes too. So `x/x` isn't 1 until you call `without_holes()`. A call whose result would be defined nowhere fails with `DivisionByZero`.
-- **A canceled pole doesn't count against stability.** If `holes().is_stable()` is true too, then no unstable pole was canceled. A closed loop also has holes at the poles of its parts, so that test can be false for a sound loop around an unstable plant. A `Loop` tells the two apart.
+- **A canceled pole doesn't count against stability.** If `holes().is_stable()` is true too, then no unstable pole was canceled. A closed loop also has holes at the poles of its parts, so that test can be false for a sound loop around an unstable plant. A `Loop` tells the two apart. In z, test the holes with `is_stable_sampled()`.
 - Partial fractions are over square-free factors, so poles of the same order stay together: `1/(x^2 - 1)` is one term.
 - There's no limit on size, so bound any degree or exponent that comes from outside. With nine-digit coefficients, arithmetic at degree 1,000 takes under a second, and partial fractions at degree 240 take two or three. The stability test takes one or two seconds for (x + 1)(x + 2)…(x + 160).
 - Holes pile up over a long chain of steps. A ladder of 40 coils and capacitors has 780, and takes under a second, but one of 80 takes ten. `holes().is_stable()` takes over ten seconds with just 190. If you don't need the holes, call `without_holes()` after each step.
@@ -107,13 +141,13 @@ The proofs cover calls that return. "At every Int" is more points than a polynom
 - **Evaluation.** `evaluate` reports a pole exactly at a root of `denominator()`, a hole exactly at any other root of `holes()`, and otherwise a value. The value, or the hole's limit, is exact.
 - **Limits.** One at a value or a hole is exact. One at a pole has the sign that the pole's order and the other factors give, and one at infinity is what the highest terms give.
 - **Partial fractions.** They add back to the ratio's value at every Int that isn't a pole, and carry the same holes. Their `sum()` has the ratio's value at every Int where it has one. Away from the ratio's poles, it's undefined at exactly the same complex numbers.
-- **Stability.** A stable verdict means that there's no pole on or right of the imaginary axis, even an irrational one such as i√2.
+- **Stability.** If `is_stable()` is true, there's no pole on or right of the imaginary axis, even an irrational one such as i√2. If `is_stable_sampled()` is true, there's none on or outside the unit circle, however narrowly. The same goes for a polynomial's roots. That a stable ratio passes is only tested.
 - **Loops.** `characteristic` is D + KN, or D - KN, for the parts that you gave, and every root that cancels between parts is one of its roots. A `:stable` verdict means that it has no root on or right of the axis, and no lower a degree than D. No part of a loop that's accepted has a hole there. Each root of a hidden mode's factor is a root of both N and D. The stable gains are only tested.
 
 ### Where the proofs stop
 The prover has only integers, so three steps are textbook facts that it doesn't check.
 - The claims on holes name a complex number by its minimal polynomial, and rely on that being prime (algebra/point.stet). It's only proved for fractions.
-- The stability claims say that the polynomial stays a fixed distance from zero at every `a + bi` with fractions `a >= 0` and `b` (algebra/routh_proof.stet). That rules out the other roots because a polynomial is continuous.
+- The stability claims say that the polynomial stays a fixed distance from zero at every `a + bi` with fractions `a >= 0` and `b` (algebra/routh_proof.stet), or for a sampled filter, with fractions that put it on or outside the unit circle (algebra/unit_circle_proof.stet). That rules out the other roots because a polynomial is continuous.
 - The claims on limits are the usual rules about orders and highest terms. They don't say that nearby values approach the limit, which is only tested.
 
 ## What's checked on every call
@@ -124,9 +158,9 @@ A bug in one of these would panic, and not give a wrong answer. The proofs rely 
 
 ## What's only tested
 - That canceling is complete, that fractions are in lowest terms, and that `holes()` has each hole once and no pole. So it's only tested that `==` is true of equal ratios, and that `sum()` has every one of the ratio's poles. What's canceled is proved to be a common factor, but not to be the greatest. The tests check canceling with Euclid's algorithm, and compare each operation with a model that works its formula out at rational, irrational and complex points.
-- That a stable ratio is called stable. The tests build polynomials from known roots, including irrational ones, ones on the imaginary axis and ones within 10^-45 of it.
+- That a stable ratio is called stable, by either test. The tests build polynomials from known roots, including irrational ones, ones on the imaginary axis or within 10^-45 of it, and ones on the unit circle or within 10^-100 of it.
 - That a loop gets the right refusal, and the first verdict that fits. The tests compare the verdicts with a plain model of their definitions.
 - That a gain lies in the ranges exactly when its verdict is stable, that the ends are exact, and that their bounds and digits are true. The method rests on Orlando's formula and Descartes's rule of signs (algebra/critical_gains.stet and algebra/real_roots.stet). The tests compare the ranges with the verdicts of generated loops, at each end or within 10^-70 on both sides of it, and try ends that are 10^-100 apart.
 - That the partial fractions' terms are as simple as promised, and are in order.
-- That calls end and don't panic. test/speed.stet puts a time limit on long chains of steps, long sums, poles of high order and loops of order 20.
+- That calls end and don't panic. test/speed.stet puts a time limit on long chains of steps, long sums, poles of high order, loops of order 20 and filters of order 40.
 - `has_holes()`, parsing and printing.

@@ -1,4 +1,5 @@
 // A feedback loop that's given by its parts, so that what cancels between them is still seen.
+// It's in s, so its verdicts and gains aren't for sampled systems.
 part of polyratio
 
 // At a gain K, the characteristic polynomial is `bottom + K * top`. They are the products of the
