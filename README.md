@@ -132,23 +132,25 @@ fn main() {
 - Holes pile up over a long chain of steps. A ladder of 40 coils and capacitors has 780, and takes under a second, but one of 80 takes ten. `holes().is_stable()` takes over ten seconds with just 190. If you don't need the holes, call `without_holes()` after each step.
 
 ## What's proved
-The proofs cover calls that return. "At every Int" is more points than a polynomial has terms, so it pins a ratio's values down.
+The proofs say what a call gives if it returns. That it does return, and how soon, is only tested.
 - **Fractions.** Adding, subtracting, multiplying, dividing and comparing them is exact.
-- **Your coefficients.** `Polynomial.new` and `from_ints`, and each way to make a ratio, give the value that your coefficients have at every Int. `coefficients()` has the polynomial's values too.
-- **Values.** `add`, `sub`, `mul`, `div`, `neg`, `reciprocal`, `pow`, `substitute` and `feedback` give their formula's value at every Int where the formula has one.
+- **Your coefficients.** `Polynomial.new` and `from_ints`, and each way to make a ratio, give just the polynomial or ratio that you wrote. `coefficients()` gives the same polynomial back.
+- **Values.** `add`, `sub`, `mul`, `div`, `neg`, `reciprocal`, `pow`, `substitute` and `feedback` give their formula's value wherever the formula has one.
 - **Holes.** Those calls, and each way to make a ratio, give a result that's undefined exactly where its formula is. That's at every complex number, so no irrational or complex hole is forgotten, and none is invented.
-- **Refusals.** `Ratio.new`, `Ratio.from_ints`, `div` and `reciprocal` fail exactly when they would divide by the zero polynomial. `substitute` and `feedback` fail exactly when their formula has no value at any Int.
+- **Refusals.** `Ratio.new`, `Ratio.from_ints`, `div` and `reciprocal` fail exactly when they would divide by the zero polynomial. `substitute` and `feedback` fail exactly when their formula is undefined everywhere.
 - **Evaluation.** `evaluate` reports a pole exactly at a root of `denominator()`, a hole exactly at any other root of `holes()`, and otherwise a value. The value, or the hole's limit, is exact.
-- **Limits.** One at a value or a hole is exact. One at a pole has the sign that the pole's order and the other factors give, and one at infinity is what the highest terms give.
-- **Partial fractions.** They add back to the ratio's value at every Int that isn't a pole, and carry the same holes. Their `sum()` has the ratio's value at every Int where it has one. Away from the ratio's poles, it's undefined at exactly the same complex numbers.
-- **Stability.** If `is_stable()` is true, there's no pole on or right of the imaginary axis, even an irrational one such as i√2. If `is_stable_sampled()` is true, there's none on or outside the unit circle, however narrowly. The same goes for a polynomial's roots. That a stable ratio passes is only tested.
-- **Loops.** `characteristic` is D + KN, or D - KN, for the parts that you gave, and every root that cancels between parts is one of its roots. A `:stable` verdict means that it has no root on or right of the axis, and no lower a degree than D. No part of a loop that's accepted has a hole there. Each root of a hidden mode's factor is a root of both N and D. The stable gains are only tested.
+- **Limits.** A limit at a value or a hole is exact. At a pole or at infinity, it follows the textbook rules for the pole's order or the highest terms.
+- **Partial fractions.** The parts add up to the ratio's value wherever it has one, and carry its holes. Their `sum()` has the same values and holes, except that nothing is proved of it at the ratio's poles.
+- **Stability.** If `is_stable()` is true, there's no pole on or right of the imaginary axis, even an irrational one such as i√2. If `is_stable_sampled()` is true, there's none on or outside the unit circle, however narrowly. The same goes for a polynomial's roots. A pole that was canceled doesn't count. That a stable ratio passes is only tested.
+- **A loop's modes.** `characteristic` is D + KN, or D - KN, for the parts that you gave. Its roots include every one that cancels between parts, but may miss one that had already canceled inside a part. A part with a hole on or right of the axis is always refused.
+- **A loop's verdict.** `:stable` means that `characteristic` has no root on or right of the axis, and that the loop isn't ill-posed. Each root of a hidden mode's factor is a root of both N and D. That any other verdict is deserved is only tested, and so is `stable_gains()`. For a proved answer, call `verdict` at the gain that you choose.
 
 ### Where the proofs stop
-The prover has only integers, so three steps are textbook facts that it doesn't check.
-- The claims on holes name a complex number by its minimal polynomial, and rely on that being prime (algebra/point.stet). It's only proved for fractions.
-- The stability claims say that the polynomial stays a fixed distance from zero at every `a + bi` with fractions `a >= 0` and `b` (algebra/routh_proof.stet), or for a sampled filter, with fractions that put it on or outside the unit circle (algebra/unit_circle_proof.stet). That rules out the other roots because a polynomial is continuous.
-- The claims on limits are the usual rules about orders and highest terms. They don't say that nearby values approach the limit, which is only tested.
+The prover has only integers, so four steps are textbook facts that it doesn't check.
+- The claims on values compare the two sides at every 64-bit integer. Two ratios that agree at that many points agree wherever both are defined.
+- The claims on holes stand for a complex number by the simplest polynomial that has it as a root (algebra/point.stet). They need that polynomial to be prime, which is proved only where the number is a fraction.
+- The stability claims say that the polynomial stays a fixed distance from zero at every unstable point `a + bi` where `a` and `b` are fractions (algebra/routh_proof.stet and algebra/unit_circle_proof.stet). A polynomial is continuous, so that rules out irrational roots too.
+- The claims on limits don't say that nearby values approach what the textbook rules give. That's only tested.
 
 ## What's checked on every call
 A bug in one of these would panic, and not give a wrong answer. The proofs rely on these checks.
