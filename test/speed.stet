@@ -1,20 +1,7 @@
 // Fails if work that a user could well ask for takes far longer than it needs to.
-import polyratio { DivisionByZero, Fraction, Loop, Ratio }
+import polyratio { Fraction, Loop, Ratio }
 import random
-
-// Each job takes a second or two at most, so this leaves room for a slow machine.
-const time_limit = 10s
-
-type Stopwatch { is_too_slow: Bool = false }
-
-fn Stopwatch.time<T: Owned>(edit self, name: Str, job: fn() -> T fails DivisionByZero) -> T {
-  start = Clock.monotonic()
-  answer = job()
-  elapsed = Clock.monotonic() - start
-  Console.print("{name}: {elapsed.ms()} ms{if elapsed > time_limit { ", too slow" } else { "" }}")
-  if elapsed > time_limit { @is_too_slow = true }
-  answer
-}
+import ./stopwatch { Stopwatch }
 
 // Returns the impedance of a ladder of coils and capacitors that ends in a resistor. The poles of
 // each stage are holes of the next, so there are far more holes than poles.
