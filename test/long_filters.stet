@@ -1,6 +1,7 @@
 // Fails if a filter that's 1,000 samples long isn't tested for stability in seconds.
-import polyratio { Ratio }
-import ./filters { delay, moving_average, sparse }
+import polyratio { Fraction, Ratio }
+import random
+import ./filters { delay, drawn, moving_average, sparse }
 import ./stopwatch { Stopwatch }
 
 fn judge(edit watch: Stopwatch, name: Str, filter: Ratio, expected: Bool) {
@@ -33,9 +34,50 @@ fn time_common_filters(edit watch: Stopwatch) {
   }
 }
 
+// What a signal goes through on its way back into a delay line.
+type Damping = straight | average | low_pass | all_pass
+
+// For a weight between 0 and 1, each of these is stable, leaves a constant signal as it is, and
+// makes no other louder.
+fn Damping.filter(self, weight: Ratio) -> Ratio {
+  (one, z) = (Ratio.from_int(1), Ratio.variable())
+  match self {
+    :straight => one
+    :average => weight.add(one.sub(weight).div(z))
+    :low_pass => one.sub(weight).mul(z).div(z.sub(weight))
+    :all_pass => weight.mul(z).add(one).div(z.add(weight))
+  }
+}
+
+// A long delay has to be cheap whatever short filter is in its loop or follows it, however long the
+// coefficients are, and on either side of the boundary. Each loop is stable at a gain between -1
+// and 1, and has a real pole at or beyond 1 at a gain of 1 or more.
+fn time_delay_lines(edit watch: Stopwatch) {
+  var rng = random.new(1)
+  for damping in Damping.all {
+    for digits in [2, 16] {
+      back = damping.filter(Ratio.constant(drawn(edit rng, "0.", digits)))
+      after = Damping.low_pass.filter(Ratio.constant(drawn(edit rng, "0.", digits)))
+      for (gain, expected) in [
+        (drawn(edit rng, "-0.", digits), true),
+        (drawn(edit rng, "0.99999", digits), true),
+        (Fraction.from_int(1), false),
+        (drawn(edit rng, "1.00000", digits), false),
+      ] {
+        samples = 900 + rng.below(200)
+        line = delay(samples).feedback(back.mul(Ratio.constant(gain)), :positive)
+        name = "{samples} samples fed back through {back.without_holes().text_in("z")} at a gain of {gain}"
+        judge(edit watch, name, line, expected)
+        judge(edit watch, "the same and a low-pass", line.mul(after), expected)
+      }
+    }
+  }
+}
+
 fn main() -> u8 {
   var watch = Stopwatch {}
   time_common_filters(edit watch)
+  time_delay_lines(edit watch)
 
   if watch.is_too_slow { 1 } else { 0 }
 }

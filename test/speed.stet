@@ -1,6 +1,7 @@
 // Fails if work that a user could well ask for takes far longer than it needs to.
 import polyratio { Fraction, Loop, Ratio }
 import random
+import ./filters { drawn }
 import ./stopwatch { Stopwatch }
 
 // Returns the impedance of a ladder of coils and capacitors that ends in a resistor. The poles of
@@ -115,9 +116,7 @@ fn time_tuning(edit watch: Stopwatch) {
 
 // Returns 1/(z - pole), where the pole is `start` and then random digits.
 fn lag(edit rng: random.Rng, start: Str, digits: Size) -> Ratio {
-  var pole = copy start
-  for _ in 0..digits { pole.add_int(rng.below(9) + 1) }
-  Ratio.variable().sub(Ratio.constant(Fraction.parse(pole))).reciprocal()
+  Ratio.variable().sub(Ratio.constant(drawn(edit rng, start, digits))).reciprocal()
 }
 
 // A filter of order 40 has to be answered in time, even if its poles are long and only just inside
