@@ -26,6 +26,7 @@ import ./algebra/polynomial { divide, divisor_of, from_whole, whole_of, written_
 import ./algebra/rational { sign_of, whole_number }
 import ./algebra/real_roots { real_roots }
 import ./algebra/routh
+import ./algebra/schur_cohn
 import ./algebra/sums
 
 pub type Fraction = fraction.Fraction
@@ -307,7 +308,7 @@ pub fn Ratio.is_stable(self) -> Bool {
 // The test for a sampled filter, in z. Returns true if every pole is inside the unit circle, so a
 // pole on the circle isn't stable. To test the holes too, call `holes().is_stable_sampled()`.
 pub fn Ratio.is_stable_sampled(self) -> Bool {
-  claim if result { routh.has_no_outer_root(@bottom) }
+  claim if result { schur_cohn.has_no_outer_root(@bottom) }
 
-  routh.is_stable_sampled(@bottom)
+  schur_cohn.is_stable(@bottom)
 }

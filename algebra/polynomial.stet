@@ -7,6 +7,7 @@ import ./integers { exact_quotient, gcd, is_one }
 import ./point { Point }
 import ./rational { Rational, whole_number }
 import ./routh
+import ./schur_cohn
 
 // The polynomial is `whole / divisor`, with the least positive divisor that makes `whole` whole. So
 // `==` compares values.
@@ -198,9 +199,9 @@ pub fn Polynomial.is_stable(self) -> Bool {
 
 // Returns true if every root is inside the unit circle. That's so of any constant but zero.
 pub fn Polynomial.is_stable_sampled(self) -> Bool {
-  claim if result { routh.has_no_outer_root(@whole) }
+  claim if result { schur_cohn.has_no_outer_root(@whole) }
 
-  routh.is_stable_sampled(@whole)
+  schur_cohn.is_stable(@whole)
 }
 
 pub fn Polynomial.neg(self) -> Polynomial {

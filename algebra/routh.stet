@@ -1,11 +1,10 @@
 // Routh's test, in whole numbers.
 part routh_proof
-part unit_circle_proof
 
 import big { Integer }
-import ./formal { Formal, Whole }
+import ./complex { Complex, norm_of_a_sum, scale_both }
+import ./formal { Whole }
 import ./int_polynomial { IntPolynomial }
-import ./rational { Rational }
 
 // Returns true if every root has a negative real part.
 //
@@ -60,32 +59,6 @@ pub fn is_stable(polynomial: IntPolynomial) -> Bool {
 
   proof last_rows_are_clear(upper, lower, count)
   true
-}
-
-// Returns true if every root is inside the unit circle.
-//
-// z = (1 + s)/(1 - s) takes the left half of the plane to the inside of the circle, so this puts
-// that in place of z and tests the roots in s.
-pub fn is_stable_sampled(polynomial: IntPolynomial) -> Bool {
-  claim if result { has_no_outer_root(polynomial) }
-
-  if polynomial.is_zero() { return false }
-  one = Integer.from_int(1)
-  (top, bottom) = (IntPolynomial.new([one, one]), IntPolynomial.new([one, one.neg()]))
-  in_s = polynomial.substitute(top, bottom, polynomial.degree())
-  prove every s: Int {
-    if s != 1 { is_mapped(polynomial, in_s, s) }
-  } by {
-    line_values(top, s)
-    line_values(bottom, s)
-  }
-
-  proof if in_s.degree() == polynomial.degree() and has_no_unstable_root(in_s) {
-    margin_carries_to_z(polynomial, in_s)
-  }
-
-  // No s gives z = -1. A root there is on the circle, and only shows as a lower degree.
-  in_s.degree() == polynomial.degree() and is_stable(in_s)
 }
 
 // Keeps the even powers if `parity` is 0, and the odd ones if it's 1.

@@ -6,34 +6,6 @@
 // either.
 part of routh
 
-spec data Complex { real: Int, imaginary: Int }
-
-spec fn Complex.plus(self, other: Complex) -> Complex {
-  Complex { real: @real + other.real, imaginary: @imaginary + other.imaginary }
-}
-
-spec fn Complex.scaled(self, factor: Int) -> Complex {
-  Complex { real: @real * factor, imaginary: @imaginary * factor }
-}
-
-spec fn Complex.times(self, other: Complex) -> Complex {
-  Complex {
-    real: @real * other.real - @imaginary * other.imaginary,
-    imaginary: @real * other.imaginary + @imaginary * other.real,
-  }
-}
-
-spec fn Complex.power(self, exponent: Int) -> Complex {
-  if exponent <= 0 { Complex { real: 1, imaginary: 0 } } else { @times(@power(exponent - 1)) }
-}
-
-spec fn Complex.dot(self, other: Complex) -> Int {
-  @real * other.real + @imaginary * other.imaginary
-}
-
-// The square of the distance from 0.
-spec fn Complex.norm(self) -> Int { @dot(self) }
-
 // The number `top / bottom`, whose real part isn't negative.
 spec data UnstablePoint { top: Complex, bottom: Int } where top.real >= 0 and bottom > 0
 
@@ -151,11 +123,6 @@ proof fn sum_is_not_small(a: Complex, b: Complex, factor: Int, margin: Int, one:
 
   prove a.plus(b).norm() >= a.norm() + b.norm()
   prove a.plus(b).scaled(factor).norm() == factor * factor * a.plus(b).norm()
-}
-
-proof fn scale_both(a: Int, b: Int, factor: Int) {
-  require a <= b, factor >= 0
-  claim factor * a <= factor * b
 }
 
 proof fn rows_add_up(
@@ -343,10 +310,6 @@ proof fn norms_of_a_difference(a: Complex, p: Int, b: Complex, q: Int, c: Comple
   norm_of_a_sum(a.scaled(p), c.scaled(-r))
   prove c.scaled(r).norm() == a.scaled(p).plus(b.scaled(-q)).norm()
   prove b.scaled(q).norm() == a.scaled(p).plus(c.scaled(-r)).norm()
-}
-
-proof fn norm_of_a_sum(a: Complex, b: Complex) {
-  claim a.plus(b).norm() <= 2 * a.norm() + 2 * b.norm()
 }
 
 // The norms of three rows at a point, of x times the lower one, and of the point's own two parts.

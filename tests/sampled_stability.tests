@@ -130,3 +130,26 @@ test "roots are judged rightly however near the circle they are, all the way aro
     expect tried.is_stable_sampled() == expected
   }
 }
+
+// z = (1 + s)/(1 - s) takes the left half of the plane to the inside of the circle. No s gives
+// z = -1, so a root there only shows as a lower degree.
+fn passes_in_s(tried: Polynomial) -> Bool {
+  in_s = Ratio.from_polynomial(tried).substitute(ratio([1, 1], [-1, 1])).numerator()
+  in_s.degree() == tried.degree() and in_s.is_stable()
+}
+
+type Tap = Int where -3 <= it <= 3
+
+test "a delay line gets the verdict that Routh's test gives it in s" (
+  first: [Tap; 2],
+  last: [Tap; 3],
+) {
+  for gap in [0, 1, 12] {
+    for leading in 1..=7 {
+      var coefficients: List<Int> = [leading, first[0], first[1]]
+      coefficients.grow_by(gap, 0)
+      tried = Polynomial.from_ints(coefficients + last[..].map(n => Int(n)))
+      expect tried.is_stable_sampled() == passes_in_s(tried)
+    }
+  }
+}
