@@ -1,5 +1,7 @@
 // Fails if the holes that a long chain of steps leaves aren't tested for stability in time.
-import polyratio { Fraction, Loop, Ratio }
+import polyratio { Fraction, Loop, Polynomial, Ratio }
+import random
+import ./filters { drawn }
 import ./stopwatch { Stopwatch }
 
 // The ticket gives the holes of a lattice of 40 stages this long.
@@ -49,12 +51,7 @@ fn gains_around(inner: Ratio) -> Text {
   "{tuned.stable_gains()}"
 }
 
-fn judge_ladder(edit watch: Stopwatch, name: Str, network: Ratio, is_accepted: Bool) {
-  refusal = "the part at index 0 has a hole on or right of the imaginary axis"
-  if watch.time(name, () => gains_around(network)) != if is_accepted { "K > -1" } else { refusal } {
-    panic("the loop has the wrong gains")
-  }
-}
+const refused = "the part at index 0 has a hole on or right of the imaginary axis"
 
 fn time_rising_values(edit watch: Stopwatch) {
   filter = lattice(rising_values(40))
@@ -67,13 +64,51 @@ fn time_rising_values(edit watch: Stopwatch) {
 
   network = ladder(rising_values(20))
   if network.holes().degree() != 190 { panic("the ladder is wrong") }
-  judge_ladder(edit watch, "a loop around a ladder of 20 steps", network, true)
-  judge_ladder(edit watch, "with -s first", ladder(starting_with(-1, rising_values(20))), false)
+  growing = ladder(starting_with(-1, rising_values(20)))
+  if watch.time("a loop around a ladder of 20 steps", () => gains_around(network)) != "K > -1"
+      or watch.time("with -s first", () => gains_around(growing)) != refused {
+    panic("the loop has the wrong gains")
+  }
+}
+
+// Adds two holes, at the roots of x^2 + bx + c.
+fn with_holes(ratio: Ratio, b: Fraction, c: Fraction) -> Ratio {
+  factor = Polynomial.new([Fraction.from_int(1), b, c])
+  ratio.mul(Ratio(factor, factor))
+}
+
+// Hundreds of holes have to be judged in time whatever the values are, even if it comes down to two
+// of them that are on the boundary, or a hair to either side.
+fn time_drawn_values(edit watch: Stopwatch) {
+  var rng = random.new(1)
+  filter = lattice(List.filled_by(40, _ => drawn(edit rng, ["0.", "-0."][rng.below(2)], 3)))
+  networks = [("0.", 3, 30), ("", 6, 20), ("0.00000000", 6, 20)].map(((start, digits, steps)) => {
+    ladder(List.filled_by(steps, _ => drawn(edit rng, start, digits)))
+  })
+
+  one = Fraction.from_int(1)
+  for (side, sign) in [("just inside", 1), ("on", 0), ("just outside", -1)] {
+    margin = Fraction.parse("{sign}/1{"0".repeat(30)}")
+    name = "with two holes {side} the boundary"
+    judge_lattice(
+      edit watch,
+      "a lattice {name}",
+      with_holes(filter, one, one.sub(margin)),
+      sign > 0,
+    )
+    for network in networks {
+      inner = with_holes(network, margin, one)
+      if (watch.time("a ladder {name}", () => gains_around(inner)) != refused) != (sign > 0) {
+        panic("the loop has the wrong verdict")
+      }
+    }
+  }
 }
 
 fn main() -> u8 {
   var watch = Stopwatch {}
   time_rising_values(edit watch)
+  time_drawn_values(edit watch)
 
   if watch.is_too_slow { 1 } else { 0 }
 }
