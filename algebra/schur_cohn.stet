@@ -1,30 +1,52 @@
-// Schur and Cohn's test for sampled filters, in whole numbers.
+// Schur and Cohn's test for sampled filters.
 part unit_circle_proof
 
 import ./complex { Complex }
+import ./estimates { Row, first_bits }
+import ./factors { common_factor }
 import ./formal { Formal, Whole }
 import ./int_polynomial { IntPolynomial }
 
 // Returns true if every root is inside the unit circle.
-//
-// The first row is the polynomial written backward, so a root at 0 just makes it shorter. Each row
-// is the one before, less the multiple of its mirror image that cancels its highest power. The
-// roots are all inside exactly when each row starts with a positive number. A delay line's long run
-// of zeros is in every row, and costs next to nothing.
 pub fn is_stable(polynomial: IntPolynomial) -> Bool {
   claim if result { has_no_outer_root(polynomial) }
 
   if polynomial.is_zero() { return false }
-  var row = mirrored(polynomial.primitive())
-  while row.degree() > 0 {
-    next = row.scale(row.coefficient(0)).add_multiple(mirrored(row), row.leading().neg())
-    if next.coefficient(0).sign() <= 0 { return false }
-    row = next.primitive()
+  var bits = first_bits
+  loop {
+    if table_verdict(polynomial, bits) is some(verdict) { return verdict }
+    if bits == first_bits and has_reciprocal_roots(polynomial) { return false }
+    bits *= 2
+  }
+}
+
+// Returns true if the product of two roots is 1, or the square of one is. They can't then all be
+// inside. This finds any root on the circle, which no table that's rounded could.
+fn has_reciprocal_roots(polynomial: IntPolynomial) -> Bool {
+  backward = IntPolynomial.new(polynomial.coefficients.reversed())
+  not common_factor(polynomial, backward).factor.is_constant()
+}
+
+// Returns none if it takes more bits to tell.
+//
+// The first row is the polynomial written backward. Each row is the one before, less the multiple
+// of its mirror image that cancels its highest power. The roots are all inside exactly when each
+// new row starts with a positive number. A delay line's long run of zeros is in every row, and
+// costs next to nothing.
+fn table_verdict(polynomial: IntPolynomial, bits: Size) -> Bool? {
+  require not polynomial.is_zero()
+  claim if result == true { has_no_outer_root(polynomial) }
+
+  var row = Row.of(polynomial).mirrored(polynomial.degree())
+  for below in reverse 0..polynomial.degree() {
+    degree = below + 1
+
+    // A root at 0 leaves nothing to cancel.
+    if row.is_surely_zero(degree) { continue }
+    row = row.rounded(bits, 1)
+    row = row.eliminated(degree, row.mirrored(degree), 0)
+    if not try row.is_positive(0) { return false }
   }
 
   true
-}
-
-fn mirrored(polynomial: IntPolynomial) -> IntPolynomial {
-  IntPolynomial.new(polynomial.coefficients.reversed())
 }
