@@ -1,73 +1,68 @@
-// Routh's test, in whole numbers.
+// Routh's test.
 part routh_proof
 
 import big { Integer }
 import ./complex { Complex, norm_of_a_sum, scale_both }
+import ./estimates { Row, first_bits }
+import ./factors { common_factor }
 import ./formal { Whole }
 import ./int_polynomial { IntPolynomial }
 
 // Returns true if every root has a negative real part.
-//
-// Each row of Routh's table is kept as a polynomial with every other power. The roots are all on
-// the left exactly when each row leads with a positive number. So a zero there settles the
-// question, and needs none of the usual repairs, which only serve to count the other roots.
 pub fn is_stable(polynomial: IntPolynomial) -> Bool {
   claim if result { has_no_unstable_root(polynomial) }
 
   if polynomial.is_zero() { return false }
-  positive = polynomial.primitive()
-  degree = positive.degree()
-  var upper = every_other_term(positive, degree % 2)
-  var lower = every_other_term(positive, 1 - degree % 2)
-
-  // A new row is a multiple of the number that led the row three above it, unless that's the top
-  // row. Dividing by it keeps the numbers from doubling in length at each step.
-  var divisor = Integer.from_int(1)
-  spec count = polynomial.coefficients.size
-  prove if rows_are_clear(upper, lower, count) { has_no_unstable_root(polynomial) } by {
-    first_rows_decide(polynomial, upper, lower, polynomial.content().value())
+  var bits = first_bits
+  loop {
+    if table_verdict(polynomial, bits) is some(verdict) { return verdict }
+    if bits == first_bits and has_opposite_roots(polynomial) { return false }
+    bits *= 2
   }
+}
 
+// Returns true if some root's negative is a root too. They can't then both be on the left. This
+// finds any root on the axis, which no table that's rounded could.
+fn has_opposite_roots(polynomial: IntPolynomial) -> Bool {
+  degree = polynomial.degree()
+  common =
+    common_factor(every_other_term(polynomial, degree), every_other_term(polynomial, degree - 1))
+  not common.factor.is_constant()
+}
+
+// Returns none if it takes more bits to tell.
+//
+// Each row of Routh's table is kept as a polynomial with every other power. The roots are all on
+// the left exactly when each row leads with a positive number. So a zero there settles the
+// question, and needs none of the usual repairs, which only serve to count the other roots.
+fn table_verdict(polynomial: IntPolynomial, bits: Size) -> Bool? {
+  require not polynomial.is_zero()
+  claim if result == true { has_no_unstable_root(polynomial) }
+
+  positive = polynomial.scale(Integer.from_int(polynomial.leading().sign()))
+  degree = positive.degree()
+  var upper = Row.of(every_other_term(positive, degree)).rounded(bits, degree + 1)
+  var lower = Row.of(every_other_term(positive, degree - 1))
   for power in reverse 0..degree {
-    invariant is_row(upper, power) and is_row(lower, power - 1)
-    invariant upper.term(power) > 0 and divisor.value() > 0
-    invariant if rows_are_clear(upper, lower, count) { has_no_unstable_root(polynomial) }
+    if not try lower.is_positive(power) { return false }
 
-    pivot = lower.coefficient(power)
-    if pivot.sign() <= 0 { return false }
-    above = upper.coefficient(power + 1)
-    next = upper.scale(pivot).add_multiple(lower, above.neg(), 1).unscale(divisor)
-    spec step = Step {
-      upper,
-      lower,
-      next,
-      pivot: pivot.value(),
-      above: above.value(),
-      divisor: divisor.value(),
-    }
-
-    prove every i in 0..count { step.holds_for(i) }
-    prove is_row(next, power - 1)
-    prove if rows_are_clear(lower, next, count) { rows_are_clear(upper, lower, count) } by {
-      step_keeps_rows_clear(step, count)
-    }
-
-    if power + 1 < degree { divisor = above }
+    // A row's entries can differ in size by any amount, and each will lead a row in its turn.
+    lower = lower.rounded(bits, power + 1)
+    next = upper.eliminated(power + 1, lower, 1)
     upper = lower
     lower = next
   }
 
-  proof last_rows_are_clear(upper, lower, count)
   true
 }
 
-// Keeps the even powers if `parity` is 0, and the odd ones if it's 1.
-fn every_other_term(polynomial: IntPolynomial, parity: Int) -> IntPolynomial {
+// Keeps the powers `highest`, `highest - 2` and so on.
+fn every_other_term(polynomial: IntPolynomial, highest: Int) -> IntPolynomial {
   claim every power: Int {
-    result.term(power) == if power % 2 == parity { polynomial.term(power) } else { 0 }
+    result.term(power) == if (highest - power) % 2 == 0 { polynomial.term(power) } else { 0 }
   }
 
   IntPolynomial.new(List.filled_by(polynomial.coefficients.size, power => {
-    if power % 2 == parity { polynomial.coefficients[power] } else { Integer.from_int(0) }
+    if (highest - power) % 2 == 0 { polynomial.coefficients[power] } else { Integer.from_int(0) }
   }))
 }

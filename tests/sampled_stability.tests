@@ -153,3 +153,16 @@ test "a delay line gets the verdict that Routh's test gives it in s" (
     }
   }
 }
+
+test "a zero deep in the table is found, however long the coefficients are" {
+  // The table is built from the bottom up, and each step keeps the number of roots that are inside.
+  // The roots of z^2 + 3z - 1 aren't on the circle, and yet the row below it starts with zero.
+  (lowest, expected) = each(([1, 3, -1], false), ([4, 3, 1], true))
+  var tried = Polynomial.from_ints(lowest)
+  for step in 1..=12 {
+    k = Polynomial.new([Fraction.parse("-0.{"142857".repeat(step)}")])
+    backward = Polynomial.new(tried.coefficients().reversed())
+    tried = tried.mul(Polynomial.from_ints([1, 0])).add(backward.mul(k))
+    expect tried.is_stable_sampled() == expected
+  }
+}

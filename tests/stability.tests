@@ -115,3 +115,19 @@ test "a loop around n equal lags has poles that no fraction gives, and a known c
   expect plant.feedback(Ratio.constant(Fraction.parse(stable_gain))).is_stable()
   expect not plant.feedback(Ratio.constant(Fraction.parse(unstable_gain))).is_stable()
 }
+
+test "a zero deep in the table is found, however long the coefficients are" {
+  // Routh's table is built from the bottom up. Its lowest rows are those of s^5 + 2s^4 + 2s^3 +
+  // 4s^2
+  // + 11s + 10, where one starts with zero though no root is on the axis, or of a stable quintic.
+  (upper, lower, expected) = each(
+    ([1, 0, 2, 0, 11, 0], [2, 0, 4, 0, 10], false),
+    ([1, 0, 10, 0, 5, 0], [5, 0, 10, 0, 1], true),
+  )
+  var rows = (Polynomial.from_ints(upper), Polynomial.from_ints(lower))
+  for step in 1..=12 {
+    multiple = Polynomial.new([Fraction.parse("{step}.{"142857".repeat(step)}"), fraction(0)])
+    rows = (rows.0.mul(multiple).add(rows.1), rows.0)
+    expect rows.0.add(rows.1).is_stable() == expected
+  }
+}
