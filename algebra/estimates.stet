@@ -10,7 +10,7 @@ import ./int_polynomial { IntPolynomial }
 import ./integers { exact_quotient }
 
 // The precision to try first, which is enough for most short polynomials.
-pub const first_bits = 256
+const first_bits = 256
 
 // An error is kept to this many bits, since the digits below those say nothing.
 const error_bits = 32
@@ -172,5 +172,28 @@ pub fn Row.rounded(take self, bits: Size, count: Size) -> Row {
   Row {
     entries: @entries.map(entry => entry.shr(spare)),
     scale: proof_only(Whole { value: @scale.value * big.power(2, spare) }),
+  }
+}
+
+// How a test's table ended. `unsure` holds how many rows had a certain sign.
+pub type Attempt = settled(Bool) | unsure(Size)
+
+// Returns the verdict of a table that has this many rows, once `attempt` has the bits to reach one.
+//
+// A root on the boundary would only show with no rounding at all. So before any more bits are
+// spent, `is_ruled_out` gets to look for one in some other way.
+pub inline fn settle(rows: Size, attempt: fn(Size) -> Attempt, is_ruled_out: fn() -> Bool) -> Bool {
+  var bits = first_bits
+  loop {
+    match attempt(bits) {
+      :settled(verdict) => return verdict
+      :unsure(done) => {
+        if bits == first_bits and is_ruled_out() { return false }
+
+        // Each row tends to use up as many bits as the last. Aiming a little beyond that pace is
+        // far cheaper than doubling, which may fall just short and then go far past.
+        bits = (bits * rows / (done + 1) * 9 / 8).clamp(bits * 3 / 2, bits * 4)
+      }
+    }
   }
 }

@@ -3,7 +3,7 @@ part routh_proof
 
 import big { Integer }
 import ./complex { Complex, norm_of_a_sum, scale_both }
-import ./estimates { Row, first_bits }
+import ./estimates { Attempt, Row, settle }
 import ./factors { common_factor }
 import ./formal { Whole }
 import ./int_polynomial { IntPolynomial }
@@ -13,16 +13,15 @@ pub fn is_stable(polynomial: IntPolynomial) -> Bool {
   claim if result { has_no_unstable_root(polynomial) }
 
   if polynomial.is_zero() { return false }
-  var bits = first_bits
-  loop {
-    if table_verdict(polynomial, bits) is some(verdict) { return verdict }
-    if bits == first_bits and has_opposite_roots(polynomial) { return false }
-    bits *= 2
-  }
+  settle(
+    polynomial.degree(),
+    bits => try_table(polynomial, bits),
+    () => has_opposite_roots(polynomial),
+  )
 }
 
 // Returns true if some root's negative is a root too. They can't then both be on the left. This
-// finds any root on the axis, which no table that's rounded could.
+// finds any root on the axis.
 fn has_opposite_roots(polynomial: IntPolynomial) -> Bool {
   degree = polynomial.degree()
   common =
@@ -30,21 +29,20 @@ fn has_opposite_roots(polynomial: IntPolynomial) -> Bool {
   not common.factor.is_constant()
 }
 
-// Returns none if it takes more bits to tell.
-//
 // Each row of Routh's table is kept as a polynomial with every other power. The roots are all on
 // the left exactly when each row leads with a positive number. So a zero there settles the
 // question, and needs none of the usual repairs, which only serve to count the other roots.
-fn table_verdict(polynomial: IntPolynomial, bits: Size) -> Bool? {
+fn try_table(polynomial: IntPolynomial, bits: Size) -> Attempt {
   require not polynomial.is_zero()
-  claim if result == true { has_no_unstable_root(polynomial) }
+  claim if result is :settled(true) { has_no_unstable_root(polynomial) }
 
   positive = polynomial.scale(Integer.from_int(polynomial.leading().sign()))
   degree = positive.degree()
   var upper = Row.of(every_other_term(positive, degree)).rounded(bits, degree + 1)
   var lower = Row.of(every_other_term(positive, degree - 1))
   for power in reverse 0..degree {
-    if not try lower.is_positive(power) { return false }
+    is_positive = lower.is_positive(power) else return :unsure(degree - 1 - power)
+    if not is_positive { return :settled(false) }
 
     // A row's entries can differ in size by any amount, and each will lead a row in its turn.
     lower = lower.rounded(bits, power + 1)
@@ -53,7 +51,7 @@ fn table_verdict(polynomial: IntPolynomial, bits: Size) -> Bool? {
     lower = next
   }
 
-  true
+  :settled(true)
 }
 
 // Keeps the powers `highest`, `highest - 2` and so on.

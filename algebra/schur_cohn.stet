@@ -2,7 +2,7 @@
 part unit_circle_proof
 
 import ./complex { Complex }
-import ./estimates { Row, first_bits }
+import ./estimates { Attempt, Row, settle }
 import ./factors { common_factor }
 import ./formal { Formal, Whole }
 import ./int_polynomial { IntPolynomial }
@@ -12,30 +12,27 @@ pub fn is_stable(polynomial: IntPolynomial) -> Bool {
   claim if result { has_no_outer_root(polynomial) }
 
   if polynomial.is_zero() { return false }
-  var bits = first_bits
-  loop {
-    if table_verdict(polynomial, bits) is some(verdict) { return verdict }
-    if bits == first_bits and has_reciprocal_roots(polynomial) { return false }
-    bits *= 2
-  }
+  settle(
+    polynomial.degree(),
+    bits => try_table(polynomial, bits),
+    () => has_reciprocal_roots(polynomial),
+  )
 }
 
 // Returns true if the product of two roots is 1, or the square of one is. They can't then all be
-// inside. This finds any root on the circle, which no table that's rounded could.
+// inside. This finds any root on the circle.
 fn has_reciprocal_roots(polynomial: IntPolynomial) -> Bool {
   backward = IntPolynomial.new(polynomial.coefficients.reversed())
   not common_factor(polynomial, backward).factor.is_constant()
 }
 
-// Returns none if it takes more bits to tell.
-//
 // The first row is the polynomial written backward. Each row is the one before, less the multiple
 // of its mirror image that cancels its highest power. The roots are all inside exactly when each
 // new row starts with a positive number. A delay line's long run of zeros is in every row, and
 // costs next to nothing.
-fn table_verdict(polynomial: IntPolynomial, bits: Size) -> Bool? {
+fn try_table(polynomial: IntPolynomial, bits: Size) -> Attempt {
   require not polynomial.is_zero()
-  claim if result == true { has_no_outer_root(polynomial) }
+  claim if result is :settled(true) { has_no_outer_root(polynomial) }
 
   var row = Row.of(polynomial).mirrored(polynomial.degree())
   for below in reverse 0..polynomial.degree() {
@@ -45,8 +42,9 @@ fn table_verdict(polynomial: IntPolynomial, bits: Size) -> Bool? {
     if row.is_surely_zero(degree) { continue }
     row = row.rounded(bits, 1)
     row = row.eliminated(degree, row.mirrored(degree), 0)
-    if not try row.is_positive(0) { return false }
+    is_positive = row.is_positive(0) else return :unsure(polynomial.degree() - degree)
+    if not is_positive { return :settled(false) }
   }
 
-  true
+  :settled(true)
 }
