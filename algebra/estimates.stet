@@ -7,7 +7,7 @@
 import big { Integer }
 import ./formal { Whole }
 import ./int_polynomial { IntPolynomial }
-import ./integers { exact_quotient }
+import ./integers { exact_quotient, floor }
 
 // The precision to try first, which is enough for most short polynomials.
 const first_bits = 256
@@ -72,9 +72,56 @@ fn Estimate.shr(self, bits: Size) -> Estimate {
   }
 }
 
+fn Estimate.is_surely_positive(self) -> Bool { @center.compare(@error) > 0 }
+
 // Returns how many bits can go, if `bits` are to be kept of those that mean something.
 fn Estimate.spare_bits(self, bits: Size) -> Size {
   max(0, max(@center.magnitude.bit_length() - bits, @error.magnitude.bit_length() - error_bits))
+}
+
+// An estimate of `above / pivot`, times 2^bits.
+type Multiplier { ratio: Estimate, bits: Size, above: ProofOnly<Exact>, pivot: ProofOnly<Exact> }
+  claim @pivot.value > 0
+    and @ratio.exact.value == @above.value * @pivot.scale * big.power(2, @bits)
+    and @ratio.exact.scale == @above.scale * @pivot.value
+
+fn Multiplier.new(above: Estimate, pivot: Estimate) -> Multiplier {
+  proved require pivot.is_surely_positive()
+  claim result.above == above.exact and result.pivot == pivot.exact
+
+  bits = pivot.center.magnitude.bit_length()
+  center = floor(above.center.shl(bits), pivot.center)
+  miss = pivot.center.add(above.error.shl(bits)).add(center.abs().mul(pivot.error))
+  ratio = Estimate {
+    center,
+    error: floor(miss, pivot.center.sub(pivot.error)).add_int(1),
+    exact: proof_only(
+      Exact {
+        value: above.exact.value * pivot.exact.scale * big.power(2, bits),
+        scale: above.exact.scale * pivot.exact.value,
+      }
+    ),
+  }
+
+  Multiplier { ratio, bits, above: above.exact, pivot: pivot.exact }
+}
+
+// Returns `own - other * above / pivot`, where `own` is in the row of `above`, and `other` in that
+// of `pivot`.
+fn Multiplier.take_away(self, own: Estimate, other: Estimate) -> Estimate {
+  proved require own.exact.scale == @above.scale, other.exact.scale == @pivot.scale
+
+  multiple = @ratio.mul(other).shr(@bits)
+  Estimate {
+    center: own.center.sub(multiple.center),
+    error: own.error.add(multiple.error),
+    exact: proof_only(
+      Exact {
+        value: @pivot.value * own.exact.value - @above.value * other.exact.value,
+        scale: @pivot.value * @above.scale,
+      }
+    ),
+  }
 }
 
 // Estimates of a polynomial's coefficients, all divided by the same positive number.
@@ -113,7 +160,7 @@ pub fn Row.is_positive(self, power: Size) -> Bool? {
   claim if result is some(answer) { answer == (@term(power) > 0) }
 
   entry = @entry(power)
-  if entry.center.compare(entry.error) > 0 { return true }
+  if entry.is_surely_positive() { return true }
   if entry.center.add(entry.error).sign() <= 0 { false } else { none }
 }
 
@@ -139,12 +186,24 @@ pub fn Row.eliminated(self, degree: Size, other: Row, shift: Size) -> Row {
   }
 
   (pivot, above) = (other.entry(degree - shift), @entry(degree))
+  if above.error.is_zero() or not pivot.is_surely_positive() {
+    return Row {
+      entries: List.filled_by(degree, power => {
+        pivot.mul(@entry(power)).sub(above.mul(other.entry(power - shift)))
+      }),
+      scale: proof_only(Whole { value: other.scale.value * @scale.value }),
+    }.reduced()
+  }
+
+  // This row is already rounded, so dividing by the pivot does no harm. It saves half the products.
+  multiplier = Multiplier(above, pivot)
   Row {
-    entries: List.filled_by(degree, power => {
-      pivot.mul(@entry(power)).sub(above.mul(other.entry(power - shift)))
-    }),
-    scale: proof_only(Whole { value: other.scale.value * @scale.value }),
-  }.reduced()
+    entries: List.filled_by(
+      degree,
+      power => multiplier.take_away(@entry(power), other.entry(power - shift)),
+    ),
+    scale: proof_only(Whole { value: pivot.exact.value * @scale.value }),
+  }
 }
 
 // Divides an exact row by what its entries share, or they would double in length at each step.
@@ -192,7 +251,7 @@ pub inline fn settle(rows: Size, attempt: fn(Size) -> Attempt, is_ruled_out: fn(
 
         // Each row tends to use up as many bits as the last. Aiming a little beyond that pace is
         // far cheaper than doubling, which may fall just short and then go far past.
-        bits = (bits * rows / (done + 1) * 9 / 8).clamp(bits * 3 / 2, bits * 4)
+        bits = (bits * rows / (done + 1) * 5 / 4).clamp(bits * 3 / 2, bits * 4)
       }
     }
   }

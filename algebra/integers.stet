@@ -21,3 +21,8 @@ pub fn exact_quotient(dividend: Integer, divisor: Integer) -> Integer {
   if not division.remainder.is_zero() { panic("a factor leaves no remainder") }
   division.quotient
 }
+
+// Divides by a positive number, and rounds down.
+pub fn floor(dividend: Integer, divisor: Integer) -> Integer {
+  (dividend.div_rem_floor(divisor) else panic("the divisor is positive")).quotient
+}

@@ -3,6 +3,7 @@ import big { Integer }
 import ./factors { square_free_part }
 import ./fraction { Fraction, from_integer, one_over }
 import ./int_polynomial { IntPolynomial }
+import ./integers { floor }
 
 // The one root of `polynomial` that's at least `low` and less than `high`. The polynomial rises
 // through it.
@@ -69,10 +70,6 @@ fn Root.chord_crossing(self, cells: Integer) -> Integer {
 fn Root.halve(edit self) {
   middle = @low.add(@high).mul(one_over(Integer.from_int(2)))
   if @polynomial.sign_at(middle) <= 0 { @low = middle } else { @high = middle }
-}
-
-fn floor(dividend: Integer, divisor: Integer) -> Integer {
-  (dividend.div_rem_floor(divisor) else panic("the divisor is positive")).quotient
 }
 
 // Returns each real root once, in rising order. None of their `low` and `high` is a root.
