@@ -4,7 +4,10 @@
 // their signs matter. So each entry here is rounded, and carries a bound on its error. A sign is
 // then either certain or unknown, and a test that meets an unknown one starts again with more bits.
 // With enough of them nothing is rounded, so every sign is settled in the end.
+part estimates_proof
+
 import big { Integer }
+import ./complex { scale_both }
 import ./formal { Whole }
 import ./int_polynomial { IntPolynomial }
 import ./integers { exact_quotient, floor }
@@ -15,12 +18,9 @@ const first_bits = 256
 // An error is kept to this many bits, since the digits below those say nothing.
 const error_bits = 32
 
-// The number `value / scale`.
-spec data Exact { value: Int, scale: Int } where scale > 0
-
 // The exact number is within `error` of `center`.
 type Estimate { center: Integer, error: Integer, exact: ProofOnly<Exact> }
-  claim (@exact.value - @exact.scale * @center.value()).abs() <= @exact.scale * @error.value()
+  claim @exact.is_within(@error.value(), @center.value())
 
 fn Estimate.of(number: Integer) -> Estimate {
   Estimate {
@@ -33,12 +33,20 @@ fn Estimate.of(number: Integer) -> Estimate {
 fn Estimate.is_zero(self) -> Bool { @center.is_zero() and @error.is_zero() }
 
 fn Estimate.mul(self, other: Estimate) -> Estimate {
+  claim result.exact == @exact.times(other.exact)
+
+  proof product_is_within(
+    @exact,
+    @center.value(),
+    @error.value(),
+    other.exact,
+    other.center.value(),
+    other.error.value(),
+  )
   Estimate {
     center: @center.mul(other.center),
     error: @center.abs().mul(other.error).add(@error.mul(other.center.abs().add(other.error))),
-    exact: proof_only(
-      Exact { value: @exact.value * other.exact.value, scale: @exact.scale * other.exact.scale }
-    ),
+    exact: proof_only(@exact.times(other.exact)),
   }
 }
 
@@ -65,6 +73,8 @@ fn Estimate.unscale(self, factor: Integer) -> Estimate {
 
 // Divides by 2^bits. The center and the error each lose less than 1, and an exact zero stays one.
 fn Estimate.shr(self, bits: Size) -> Estimate {
+  claim result.exact == Exact { ..@exact, scale: @exact.scale * big.power(2, bits) }
+
   Estimate {
     center: @center.shr(bits),
     error: if @is_zero() { @error } else { @error.shr(bits).add_int(2) },
@@ -81,28 +91,21 @@ fn Estimate.spare_bits(self, bits: Size) -> Size {
 
 // An estimate of `above / pivot`, times 2^bits.
 type Multiplier { ratio: Estimate, bits: Size, above: ProofOnly<Exact>, pivot: ProofOnly<Exact> }
-  claim @pivot.value > 0
-    and @ratio.exact.value == @above.value * @pivot.scale * big.power(2, @bits)
-    and @ratio.exact.scale == @above.scale * @pivot.value
+  claim @pivot.value > 0 and @ratio.exact == @above.over(@pivot, big.power(2, @bits))
 
 fn Multiplier.new(above: Estimate, pivot: Estimate) -> Multiplier {
   proved require pivot.is_surely_positive()
   claim result.above == above.exact and result.pivot == pivot.exact
 
+  prove pivot.exact.value > 0
   bits = pivot.center.magnitude.bit_length()
   center = floor(above.center.shl(bits), pivot.center)
   miss = pivot.center.add(above.error.shl(bits)).add(center.abs().mul(pivot.error))
-  ratio = Estimate {
-    center,
-    error: floor(miss, pivot.center.sub(pivot.error)).add_int(1),
-    exact: proof_only(
-      Exact {
-        value: above.exact.value * pivot.exact.scale * big.power(2, bits),
-        scale: above.exact.scale * pivot.exact.value,
-      }
-    ),
-  }
-
+  error = floor(miss, pivot.center.sub(pivot.error)).add_int(1)
+  spec unit = big.power(2, bits)
+  prove unit > 0
+  proof quotient_is_within(above, pivot, unit, center.value(), error.value())
+  ratio = Estimate { center, error, exact: proof_only(above.exact.over(pivot.exact, unit)) }
   Multiplier { ratio, bits, above: above.exact, pivot: pivot.exact }
 }
 
@@ -110,17 +113,15 @@ fn Multiplier.new(above: Estimate, pivot: Estimate) -> Multiplier {
 // of `pivot`.
 fn Multiplier.take_away(self, own: Estimate, other: Estimate) -> Estimate {
   proved require own.exact.scale == @above.scale, other.exact.scale == @pivot.scale
+  claim result.exact == own.exact.less_multiple(other.exact, @above, @pivot)
 
   multiple = @ratio.mul(other).shr(@bits)
+  spec exact = own.exact.less_multiple(other.exact, @above, @pivot)
+  proof difference_is_within(own, multiple, other.exact, @above, @pivot, big.power(2, @bits))
   Estimate {
     center: own.center.sub(multiple.center),
     error: own.error.add(multiple.error),
-    exact: proof_only(
-      Exact {
-        value: @pivot.value * own.exact.value - @above.value * other.exact.value,
-        scale: @pivot.value * @above.scale,
-      }
-    ),
+    exact: proof_only(exact),
   }
 }
 

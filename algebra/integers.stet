@@ -24,5 +24,9 @@ pub fn exact_quotient(dividend: Integer, divisor: Integer) -> Integer {
 
 // Divides by a positive number, and rounds down.
 pub fn floor(dividend: Integer, divisor: Integer) -> Integer {
+  claim if divisor.value() > 0 {
+    0 <= dividend.value() - result.value() * divisor.value() < divisor.value()
+  }
+
   (dividend.div_rem_floor(divisor) else panic("the divisor is positive")).quotient
 }

@@ -37,20 +37,35 @@ fn try_table(polynomial: IntPolynomial, bits: Size) -> Attempt {
   claim if result is :settled(true) { has_no_unstable_root(polynomial) }
 
   positive = polynomial.scale(Integer.from_int(polynomial.leading().sign()))
-  degree = positive.degree()
+  degree = polynomial.degree()
+
+  // A row's entries can differ in size by any amount, so each of them has to keep its bits.
   var upper = Row.of(every_other_term(positive, degree)).rounded(bits, degree + 1)
-  var lower = Row.of(every_other_term(positive, degree - 1))
+  var lower = Row.of(every_other_term(positive, degree - 1)).rounded(bits, degree)
+  spec count = polynomial.coefficients.size
+  prove if rows_are_clear(upper, lower, count) { has_no_unstable_root(polynomial) } by {
+    first_rows_decide(polynomial, upper, lower, polynomial.leading().sign())
+  }
+
   for power in reverse 0..degree {
+    invariant is_row(upper, power) and is_row(lower, power - 1) and upper.term(power) > 0
+    invariant if rows_are_clear(upper, lower, count) { has_no_unstable_root(polynomial) }
+
     is_positive = lower.is_positive(power) else return :unsure(degree - 1 - power)
     if not is_positive { return :settled(false) }
+    next = upper.eliminated(power + 1, lower, 1).rounded(bits, power)
+    spec step = Step { upper, lower, next, pivot: lower.term(power), above: upper.term(power + 1) }
+    prove every i in 0..count { step.holds_for(i) }
+    prove is_row(next, power - 1)
+    prove if rows_are_clear(lower, next, count) { rows_are_clear(upper, lower, count) } by {
+      step_keeps_rows_clear(step, count)
+    }
 
-    // A row's entries can differ in size by any amount, and each will lead a row in its turn.
-    lower = lower.rounded(bits, power + 1)
-    next = upper.eliminated(power + 1, lower, 1)
     upper = lower
     lower = next
   }
 
+  proof last_rows_are_clear(upper, lower, count)
   :settled(true)
 }
 

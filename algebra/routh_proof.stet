@@ -39,6 +39,13 @@ spec fn unit(point: UnstablePoint, count: Int) -> Int {
   point.bottom.power(count - 1) * point.bottom.power(count - 1)
 }
 
+// The same as `scaled_value`, for the exact numbers that a row of the table estimates.
+spec fn row_value(row: Row, point: UnstablePoint, count: Int) -> Complex {
+  if count <= 0 { return Complex { real: 0, imaginary: 0 } }
+  last = point.top.power(count - 1).scaled(row.term(count - 1))
+  row_value(row, point, count - 1).scaled(point.bottom).plus(last)
+}
+
 // What holds of the values of two rows, one above the other. The last part says that the lower one
 // is the smaller far from the origin, which is what lets one margin serve for every point.
 spec fn are_clear(
@@ -54,16 +61,11 @@ spec fn are_clear(
     and point.top.norm() * lower.norm() <= margin * (point.bottom * point.bottom) * total
 }
 
-spec fn rows_have_margin(
-  upper: IntPolynomial,
-  lower: IntPolynomial,
-  count: Int,
-  margin: Int,
-) -> Bool {
+spec fn rows_have_margin(upper: Row, lower: Row, count: Int, margin: Int) -> Bool {
   margin > 0 and every point: UnstablePoint {
     are_clear(
-      scaled_value(upper, point, count),
-      scaled_value(lower, point, count),
+      row_value(upper, point, count),
+      row_value(lower, point, count),
       point,
       unit(point, count),
       margin,
@@ -71,25 +73,20 @@ spec fn rows_have_margin(
   }
 }
 
-spec fn rows_are_clear(upper: IntPolynomial, lower: IntPolynomial, count: Int) -> Bool {
+spec fn rows_are_clear(upper: Row, lower: Row, count: Int) -> Bool {
   opaque
 
   any margin: Whole { rows_have_margin(upper, lower, count, margin.value) }
 }
 
 // A row has only the powers `degree`, `degree - 2` and so on.
-spec fn is_row(row: IntPolynomial, degree: Int) -> Bool {
+spec fn is_row(row: Row, degree: Int) -> Bool {
   every power: Int {
     if power > degree or (degree - power) % 2 != 0 { row.term(power) == 0 }
   }
 }
 
-proof fn first_rows_decide(
-  polynomial: IntPolynomial,
-  upper: IntPolynomial,
-  lower: IntPolynomial,
-  factor: Int,
-) {
+proof fn first_rows_decide(polynomial: IntPolynomial, upper: Row, lower: Row, factor: Int) {
   spec count = polynomial.coefficients.size
 
   require factor != 0, rows_are_clear(upper, lower, count)
@@ -107,8 +104,8 @@ proof fn first_rows_decide(
     } by {
       rows_add_up(polynomial, upper, lower, factor, point, count)
       sum_is_not_small(
-        scaled_value(upper, point, count),
-        scaled_value(lower, point, count),
+        row_value(upper, point, count),
+        row_value(lower, point, count),
         factor,
         margin.value,
         unit(point, count),
@@ -127,8 +124,8 @@ proof fn sum_is_not_small(a: Complex, b: Complex, factor: Int, margin: Int, one:
 
 proof fn rows_add_up(
   polynomial: IntPolynomial,
-  upper: IntPolynomial,
-  lower: IntPolynomial,
+  upper: Row,
+  lower: Row,
   factor: Int,
   point: UnstablePoint,
   count: Int,
@@ -138,7 +135,7 @@ proof fn rows_add_up(
   }
 
   claim scaled_value(polynomial, point, count)
-    == scaled_value(upper, point, count).plus(scaled_value(lower, point, count)).scaled(factor)
+    == row_value(upper, point, count).plus(row_value(lower, point, count)).scaled(factor)
 
   if count > 0 {
     rows_add_up(polynomial, upper, lower, factor, point, count - 1)
@@ -146,26 +143,19 @@ proof fn rows_add_up(
   }
 }
 
-// One step of the table: `divisor * next` is `pivot * upper - above * x * lower`.
-spec data Step {
-  upper: IntPolynomial,
-  lower: IntPolynomial,
-  next: IntPolynomial,
-  pivot: Int,
-  above: Int,
-  divisor: Int,
-}
+// One step of the table: `next` is `pivot * upper - above * x * lower`.
+spec data Step { upper: Row, lower: Row, next: Row, pivot: Int, above: Int }
 
 spec fn Step.holds_for(self, power: Int) -> Bool {
-  @divisor * @next.term(power) == @pivot * @upper.term(power) - @above * @lower.term(power - 1)
+  @next.term(power) == @pivot * @upper.term(power) - @above * @lower.term(power - 1)
 }
 
 proof fn step_at_point(step: Step, point: UnstablePoint, count: Int) {
   require count >= 0, every power in 0..=count { step.holds_for(power) }
-  claim scaled_value(step.next, point, count + 1).scaled(step.divisor)
-    == scaled_value(step.upper, point, count + 1)
+  claim row_value(step.next, point, count + 1)
+    == row_value(step.upper, point, count + 1)
       .scaled(step.pivot)
-      .plus(point.top.times(scaled_value(step.lower, point, count)).scaled(-step.above))
+      .plus(point.top.times(row_value(step.lower, point, count)).scaled(-step.above))
 
   prove step.holds_for(count)
 
@@ -174,9 +164,9 @@ proof fn step_at_point(step: Step, point: UnstablePoint, count: Int) {
     step_at_next_term(
       step,
       point,
-      scaled_value(step.upper, point, count),
-      scaled_value(step.lower, point, count - 1),
-      scaled_value(step.next, point, count),
+      row_value(step.upper, point, count),
+      row_value(step.lower, point, count - 1),
+      row_value(step.next, point, count),
       point.top.power(count - 1),
       count,
     )
@@ -195,10 +185,9 @@ proof fn step_at_next_term(
   spec higher = point.top.times(raised)
 
   require step.holds_for(power)
-  require next.scaled(step.divisor)
-    == upper.scaled(step.pivot).plus(point.top.times(lower).scaled(-step.above))
+  require next == upper.scaled(step.pivot).plus(point.top.times(lower).scaled(-step.above))
 
-  claim next.scaled(point.bottom).plus(higher.scaled(step.next.term(power))).scaled(step.divisor)
+  claim next.scaled(point.bottom).plus(higher.scaled(step.next.term(power)))
     == upper.scaled(point.bottom)
       .plus(higher.scaled(step.upper.term(power)))
       .scaled(step.pivot)
@@ -207,11 +196,11 @@ proof fn step_at_next_term(
           .scaled(-step.above)
       )
 
-  prove next.scaled(step.divisor).scaled(point.bottom)
+  prove next.scaled(point.bottom)
     == upper.scaled(step.pivot)
       .plus(point.top.times(lower).scaled(-step.above))
       .scaled(point.bottom)
-  prove higher.scaled(step.divisor * step.next.term(power))
+  prove higher.scaled(step.next.term(power))
     == higher.scaled(step.pivot * step.upper.term(power) - step.above * step.lower.term(power - 1))
 }
 
@@ -222,11 +211,11 @@ spec fn Step.growth(self, margin: Int) -> Int {
 
 // The margin of the upper two rows, given that of the lower two.
 spec fn Step.margin_above(self, margin: Int) -> Int {
-  (margin + 2 * @divisor * @divisor) * @growth(margin) + 2 * @pivot * @pivot
+  (margin + 2) * @growth(margin) + 2 * @pivot * @pivot
 }
 
 proof fn step_keeps_rows_clear(step: Step, count: Int) {
-  require count >= 1, step.pivot > 0, step.above > 0, step.divisor > 0
+  require count >= 1, step.pivot > 0, step.above > 0
   require every power in 0..count { step.holds_for(power) }
   require step.lower.term(count - 1) == 0, rows_are_clear(step.lower, step.next, count)
   claim rows_are_clear(step.upper, step.lower, count)
@@ -239,20 +228,20 @@ proof fn step_keeps_rows_clear(step: Step, count: Int) {
     above = Whole { value: step.margin_above(margin.value) }
     prove every point: UnstablePoint {
       are_clear(
-        scaled_value(step.upper, point, count),
-        scaled_value(step.lower, point, count),
+        row_value(step.upper, point, count),
+        row_value(step.lower, point, count),
         point,
         unit(point, count),
         above.value,
       )
     } by {
       step_at_point(step, point, count - 1)
-      lower = scaled_value(step.lower, point, count - 1)
+      lower = row_value(step.lower, point, count - 1)
       stays_clear(
         step,
-        scaled_value(step.upper, point, count),
+        row_value(step.upper, point, count),
         lower,
-        scaled_value(step.next, point, count),
+        row_value(step.next, point, count),
         point,
         unit(point, count),
         margin.value,
@@ -273,20 +262,19 @@ proof fn stays_clear(
 ) {
   spec lower = short.scaled(point.bottom)
 
-  require step.pivot > 0, step.above > 0, step.divisor > 0, margin > 0
-  require next.scaled(step.divisor)
-    == upper.scaled(step.pivot).plus(point.top.times(short).scaled(-step.above))
+  require step.pivot > 0, step.above > 0, margin > 0
+  require next == upper.scaled(step.pivot).plus(point.top.times(short).scaled(-step.above))
   require are_clear(lower, next, point, one, margin)
 
   claim are_clear(upper, lower, point, one, step.margin_above(margin))
 
   prove step.pivot * upper.dot(lower)
-    == step.divisor * lower.dot(next) + step.above * point.top.real * point.bottom * short.norm()
+    == lower.dot(next) + step.above * point.top.real * point.bottom * short.norm()
 
   // So the upper two rows don't point against each other. The rest is about their sizes.
   prove upper.dot(lower) >= 0
   shifted = point.top.times(short)
-  norms_of_a_difference(upper, step.pivot, shifted, step.above, next, step.divisor)
+  norms_of_a_difference(upper, step.pivot, shifted, step.above, next)
   norms = Norms {
     upper: upper.norm(),
     lower: lower.norm(),
@@ -300,16 +288,15 @@ proof fn stays_clear(
   margin_carries_up(step, norms, one, margin)
 }
 
-proof fn norms_of_a_difference(a: Complex, p: Int, b: Complex, q: Int, c: Complex, r: Int) {
-  require c.scaled(r) == a.scaled(p).plus(b.scaled(-q))
-  claim r * r * c.norm() <= 2 * p * p * a.norm() + 2 * q * q * b.norm()
-  claim q * q * b.norm() <= 2 * p * p * a.norm() + 2 * r * r * c.norm()
+proof fn norms_of_a_difference(a: Complex, p: Int, b: Complex, q: Int, c: Complex) {
+  require c == a.scaled(p).plus(b.scaled(-q))
+  claim c.norm() <= 2 * p * p * a.norm() + 2 * q * q * b.norm()
+  claim q * q * b.norm() <= 2 * p * p * a.norm() + 2 * c.norm()
 
   norm_of_a_sum(a.scaled(p), b.scaled(-q))
-  prove b.scaled(q) == a.scaled(p).plus(c.scaled(-r))
-  norm_of_a_sum(a.scaled(p), c.scaled(-r))
-  prove c.scaled(r).norm() == a.scaled(p).plus(b.scaled(-q)).norm()
-  prove b.scaled(q).norm() == a.scaled(p).plus(c.scaled(-r)).norm()
+  norm_of_a_sum(a.scaled(p), c.scaled(-1))
+  prove a.scaled(p).plus(c.scaled(-1)).norm() == q * q * b.norm()
+  prove a.scaled(p).norm() == p * p * a.norm() and c.scaled(-1).norm() == c.norm()
 }
 
 // The norms of three rows at a point, of x times the lower one, and of the point's own two parts.
@@ -320,9 +307,8 @@ proof fn lower_rows_are_bounded(step: Step, norms: Norms, margin: Int) {
   spec (upper, lower, next) = (norms.upper, norms.lower, norms.next)
   spec (shifted, top, bottom) = (norms.shifted, norms.top, norms.bottom)
 
-  require margin > 0, step.divisor > 0, bottom * shifted == top * lower
-  require step.divisor * step.divisor * next
-    <= 2 * step.pivot * step.pivot * upper + 2 * step.above * step.above * shifted
+  require margin > 0, bottom * shifted == top * lower
+  require next <= 2 * step.pivot * step.pivot * upper + 2 * step.above * step.above * shifted
   require top * next <= margin * bottom * (lower + next)
 
   claim lower + next <= step.growth(margin) * (upper + lower)
@@ -342,26 +328,25 @@ proof fn margin_carries_up(step: Step, norms: Norms, one: Int, margin: Int) {
   spec (shifted, top, bottom) = (norms.shifted, norms.top, norms.bottom)
 
   require margin > 0, step.above > 0, bottom * shifted == top * lower
-  require step.above * step.above * shifted
-    <= 2 * step.pivot * step.pivot * upper + 2 * step.divisor * step.divisor * next
+  require step.above * step.above * shifted <= 2 * step.pivot * step.pivot * upper + 2 * next
   require lower + next <= step.growth(margin) * (upper + lower), margin * (lower + next) >= one
 
   claim step.margin_above(margin) * (upper + lower) >= one
   claim top * lower <= step.margin_above(margin) * bottom * (upper + lower)
 
   bound = step.growth(margin) * (upper + lower)
-  scale_both(0, bound, 2 * step.divisor * step.divisor)
+  scale_both(0, bound, 2)
   scale_both(shifted, step.margin_above(margin) * (upper + lower), bottom)
 }
 
-proof fn last_rows_are_clear(upper: IntPolynomial, lower: IntPolynomial, count: Int) {
+proof fn last_rows_are_clear(upper: Row, lower: Row, count: Int) {
   require count >= 1, upper.term(0) > 0, is_row(upper, 0), is_row(lower, -1)
   claim rows_are_clear(upper, lower, count)
 
   prove every point: UnstablePoint {
     are_clear(
-      scaled_value(upper, point, count),
-      scaled_value(lower, point, count),
+      row_value(upper, point, count),
+      row_value(lower, point, count),
       point,
       unit(point, count),
       1,
@@ -372,9 +357,9 @@ proof fn last_rows_are_clear(upper: IntPolynomial, lower: IntPolynomial, count: 
   }
 }
 
-proof fn constant_at_point(row: IntPolynomial, point: UnstablePoint, count: Int) {
+proof fn constant_at_point(row: Row, point: UnstablePoint, count: Int) {
   require count >= 1, every power in 1..count { row.term(power) == 0 }
-  claim scaled_value(row, point, count)
+  claim row_value(row, point, count)
     == Complex { real: row.term(0) * point.bottom.power(count - 1), imaginary: 0 }
 
   if count > 1 { constant_at_point(row, point, count - 1) }

@@ -1,7 +1,7 @@
 // Schur and Cohn's test for sampled filters.
 part unit_circle_proof
 
-import ./complex { Complex }
+import ./complex { Complex, norm_of_a_sum, scale_both }
 import ./estimates { Attempt, Row, settle }
 import ./factors { common_factor }
 import ./formal { Formal, Whole }
@@ -34,17 +34,35 @@ fn try_table(polynomial: IntPolynomial, bits: Size) -> Attempt {
   require not polynomial.is_zero()
   claim if result is :settled(true) { has_no_outer_root(polynomial) }
 
-  var row = Row.of(polynomial).mirrored(polynomial.degree())
-  for below in reverse 0..polynomial.degree() {
-    degree = below + 1
-
-    // A root at 0 leaves nothing to cancel.
-    if row.is_surely_zero(degree) { continue }
-    row = row.rounded(bits, 1)
-    row = row.eliminated(degree, row.mirrored(degree), 0)
-    is_positive = row.is_positive(0) else return :unsure(polynomial.degree() - degree)
-    if not is_positive { return :settled(false) }
+  var row = Row.of(polynomial).mirrored(polynomial.degree()).rounded(bits, 1)
+  prove if is_clear(row, polynomial.degree()) { has_no_outer_root(polynomial) } by {
+    first_row_decides(polynomial, row)
   }
 
+  for below in reverse 0..polynomial.degree() {
+    invariant row.term(0) != 0
+    invariant if is_clear(row, below) { has_no_outer_root(polynomial) }
+
+    // A root at 0 leaves nothing to cancel.
+    degree = below + 1
+    if row.is_surely_zero(degree) {
+      proof if is_clear(row, below) {
+        step_keeps_row_clear(Step { row, next: row, degree, first: 1, last: 0 })
+      }
+
+      continue
+    }
+
+    next = row.eliminated(degree, row.mirrored(degree), 0).rounded(bits, 1)
+    is_positive = next.is_positive(0) else return :unsure(polynomial.degree() - degree)
+    if not is_positive { return :settled(false) }
+    proof if is_clear(next, below) {
+      step_keeps_row_clear(Step { row, next, degree, first: row.term(0), last: row.term(degree) })
+    }
+
+    row = next
+  }
+
+  proof last_row_is_clear(row)
   :settled(true)
 }

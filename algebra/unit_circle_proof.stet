@@ -1,4 +1,10 @@
-// What it means for a polynomial to have no root on or outside the unit circle.
+// Why the test for sampled filters never passes a polynomial that has a root on or outside the unit
+// circle.
+//
+// Read a row backward as a polynomial, and forward as its mirror image. At any point on or outside
+// the circle, the last row is a number that isn't 0 either way. So the polynomial isn't small, and
+// is at least as large as its mirror image. Going back up the table, each step that leaves a
+// positive number first keeps that so.
 part of schur_cohn
 
 // The number `top / bottom`, which is at least 1 from the origin.
@@ -29,6 +35,204 @@ spec fn has_outer_margin(a: Formal, margin: Int) -> Bool {
 }
 
 spec fn square(n: Int) -> Int { n * n }
+
+// The same as `value_over`, where the coefficients are the exact numbers that a row estimates. The
+// lowest is at `from`, and the others follow in the direction of `step`.
+spec fn row_value(row: Row, from: Int, step: Int, z: OuterPoint, degree: Int) -> Complex {
+  if degree < 0 { return real(0) }
+  higher = row_value(row, from + step, step, z, degree - 1)
+  z.top.times(higher).plus(real(row.term(from) * z.bottom.power(degree)))
+}
+
+spec fn backward(row: Row, z: OuterPoint, degree: Int) -> Complex {
+  row_value(row, degree, -1, z, degree)
+}
+
+spec fn forward(row: Row, z: OuterPoint, degree: Int) -> Complex { row_value(row, 0, 1, z, degree) }
+
+spec fn is_clear_at(row: Row, degree: Int, margin: Int, z: OuterPoint) -> Bool {
+  norm = backward(row, z, degree).norm()
+  forward(row, z, degree).norm() <= norm and margin * norm >= square(z.bottom.power(degree))
+}
+
+spec fn row_has_margin(row: Row, degree: Int, margin: Int) -> Bool {
+  margin > 0 and every z: OuterPoint { is_clear_at(row, degree, margin, z) }
+}
+
+spec fn is_clear(row: Row, degree: Int) -> Bool {
+  opaque
+
+  any margin: Whole { row_has_margin(row, degree, margin.value) }
+}
+
+proof fn first_row_decides(polynomial: IntPolynomial, row: Row) {
+  spec degree = polynomial.degree()
+
+  require degree >= 0, is_clear(row, degree)
+  require every power in 0..=degree { row.term(power) == polynomial.term(degree - power) }
+
+  claim has_no_outer_root(polynomial)
+
+  prove every margin: Whole {
+    if row_has_margin(row, degree, margin.value) {
+      has_outer_margin(polynomial.formal(), margin.value)
+    }
+  } by {
+    prove every z: OuterPoint {
+      margin.value * value_over(polynomial.formal(), z.top, z.bottom, degree).norm()
+        >= square(z.bottom.power(degree))
+    } by {
+      first_row_value(polynomial, row, z, degree)
+      prove is_clear_at(row, degree, margin.value, z)
+    }
+  }
+}
+
+// Read backward, the first row's entries up to `last` are the polynomial's highest terms.
+proof fn first_row_value(polynomial: IntPolynomial, row: Row, z: OuterPoint, last: Int) {
+  spec degree = polynomial.degree()
+
+  decreases last + 1
+  require -1 <= last <= degree
+  require every power in 0..=degree { row.term(power) == polynomial.term(degree - power) }
+
+  claim value_over(formal.from_terms(polynomial.coefficients, degree - last), z.top, z.bottom, last)
+    == backward(row, z, last)
+
+  if last >= 0 {
+    first_row_value(polynomial, row, z, last - 1)
+    prove row.term(last) == polynomial.term(degree - last)
+  }
+}
+
+// One step of the table: `next` is `first` times the row, less `last` times its mirror image.
+spec data Step { row: Row, next: Row, degree: Int, first: Int, last: Int }
+
+spec fn Step.holds(self) -> Bool {
+  every power in 0..=@degree {
+    @next.term(power) == @first * @row.term(power) - @last * @row.term(@degree - power)
+  }
+}
+
+proof fn step_at_point(step: Step, from: Int, direction: Int, z: OuterPoint, degree: Int) {
+  decreases degree + 1
+  require step.holds(), -1 <= degree <= step.degree
+  require (direction == 1 and from == step.degree - degree) or (direction == -1 and from == degree)
+  claim row_value(step.next, from, direction, z, degree)
+    == row_value(step.row, from, direction, z, degree)
+      .scaled(step.first)
+      .plus(row_value(step.row, step.degree - from, -direction, z, degree).scaled(-step.last))
+
+  if degree >= 0 {
+    step_at_point(step, from + direction, direction, z, degree - 1)
+    prove step.next.term(from)
+      == step.first * step.row.term(from) - step.last * step.row.term(step.degree - from)
+  }
+}
+
+proof fn highest_term_is_zero(row: Row, from: Int, z: OuterPoint, degree: Int) {
+  decreases degree
+  require degree >= 0, row.term(from + degree) == 0
+  claim row_value(row, from, 1, z, degree)
+    == row_value(row, from, 1, z, degree - 1).scaled(z.bottom)
+
+  if degree > 0 { highest_term_is_zero(row, from + 1, z, degree - 1) }
+}
+
+proof fn step_keeps_row_clear(step: Step) {
+  spec degree = step.degree
+
+  require degree >= 1, step.holds(), step.next.term(degree) == 0
+  require square(step.first) > square(step.last), is_clear(step.next, degree - 1)
+
+  claim is_clear(step.row, degree)
+
+  prove every margin: Whole {
+    if row_has_margin(step.next, degree - 1, margin.value) { is_clear(step.row, degree) }
+  } by {
+    above = Whole { value: 4 * square(step.first) * margin.value }
+    prove every z: OuterPoint { is_clear_at(step.row, degree, above.value, z) } by {
+      prove is_clear_at(step.next, degree - 1, margin.value, z)
+      step_at_point(step, degree, -1, z, degree)
+      step_at_point(step, 0, 1, z, degree)
+      highest_term_is_zero(step.next, 0, z, degree)
+      stays_clear(
+        step,
+        Values { backward: backward(step.row, z, degree), forward: forward(step.row, z, degree) },
+        Values {
+          backward: backward(step.next, z, degree - 1),
+          forward: forward(step.next, z, degree - 1),
+        },
+        z,
+        z.bottom.power(degree - 1),
+        margin.value,
+      )
+    }
+
+    prove row_has_margin(step.row, degree, above.value)
+  }
+}
+
+// A row's values at a point, read each way.
+spec data Values { backward: Complex, forward: Complex }
+
+proof fn stays_clear(
+  step: Step,
+  row: Values,
+  next: Values,
+  z: OuterPoint,
+  scale: Int,
+  margin: Int,
+) {
+  spec (a, b) = (step.first, step.last)
+
+  require square(a) > square(b), margin > 0
+  require z.top.times(next.backward) == row.backward.scaled(a).plus(row.forward.scaled(-b))
+  require next.forward.scaled(z.bottom) == row.forward.scaled(a).plus(row.backward.scaled(-b))
+  require next.forward.norm() <= next.backward.norm(),
+    margin * next.backward.norm() >= square(scale)
+
+  claim row.forward.norm() <= row.backward.norm()
+  claim 4 * square(a) * margin * row.backward.norm() >= square(z.bottom * scale)
+
+  (large, small) = (z.top.times(next.backward).norm(), next.forward.scaled(z.bottom).norm())
+  prove large == z.top.norm() * next.backward.norm()
+  prove small == square(z.bottom) * next.forward.norm()
+  scale_both(square(z.bottom), z.top.norm(), next.backward.norm())
+  scale_both(next.forward.norm(), next.backward.norm(), square(z.bottom))
+
+  // The step multiplies the gap between the two norms by a positive number.
+  gap_is_scaled(row.backward, row.forward, a, b)
+  prove large - small == (square(a) - square(b)) * (row.backward.norm() - row.forward.norm())
+  prove row.forward.norm() <= row.backward.norm()
+
+  difference_is_bounded(row.backward, row.forward, a, b)
+  scale_both(square(z.bottom) * next.backward.norm(), 4 * square(a) * row.backward.norm(), margin)
+  scale_both(square(scale), margin * next.backward.norm(), square(z.bottom))
+}
+
+proof fn gap_is_scaled(p: Complex, q: Complex, a: Int, b: Int) {
+  claim p.scaled(a).plus(q.scaled(-b)).norm() - q.scaled(a).plus(p.scaled(-b)).norm()
+    == (square(a) - square(b)) * (p.norm() - q.norm())
+}
+
+proof fn difference_is_bounded(p: Complex, q: Complex, a: Int, b: Int) {
+  require square(a) > square(b), q.norm() <= p.norm()
+  claim p.scaled(a).plus(q.scaled(-b)).norm() <= 4 * square(a) * p.norm()
+
+  norm_of_a_sum(p.scaled(a), q.scaled(-b))
+  scale_both(square(b), square(a), q.norm())
+  scale_both(q.norm(), p.norm(), square(a))
+}
+
+proof fn last_row_is_clear(row: Row) {
+  require row.term(0) != 0
+  claim is_clear(row, 0)
+
+  margin = Whole { value: 1 }
+  prove every z: OuterPoint { is_clear_at(row, 0, margin.value, z) }
+  prove row_has_margin(row, 0, margin.value)
+}
 
 // This is a check on the definition of `has_no_outer_root`. It finds the root of any az + b that's
 // on or outside the circle, however narrowly.
