@@ -159,7 +159,11 @@ pub fn split_root(polynomial: IntPolynomial, root: Fraction) -> RootSplit {
 
   // This is primitive, so by Gauss's lemma a quotient by it has whole coefficients.
   linear = IntPolynomial.new([root.numerator.neg(), root.denominator])
-  var rest = polynomial, multiplicity = 0
+
+  // Copies of the root 0 can be counted at once, and a filter may have thousands.
+  var multiplicity = if root.is_zero() { polynomial.lowest_power() } else { 0 }
+  var rest =
+    polynomial.checked_div(linear.pow(multiplicity)) else panic("a factor leaves no remainder")
   prove every x: Int { linear.at(x) == root.value().bottom * x - root.value().top }
   while rest.checked_div(linear) is some(quotient) {
     // Each pass moves one copy of the root out of `rest`.

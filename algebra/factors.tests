@@ -88,3 +88,12 @@ test "square-free factors are grouped by multiplicity" {
   expect square_free_factors(product) == expected
   expect square_free_part(product) == radical
 }
+
+test "powers of x are shared, even where a prime hides the lowest term" {
+  hidden = some_primes([each(false, true), each(false, true), false])
+  (x, plain) = (whole([1, 0]), whole([1, 1]))
+  disguised = x.add_multiple(whole([1]), hidden)
+  for other in [plain, disguised, plain.scale(hidden)] {
+    expect_greatest(disguised.mul(x.pow(each(0, 1, 3))), other.mul(x.pow(each(0, 2))))
+  }
+}

@@ -103,6 +103,13 @@ pub fn IntPolynomial.leading(self) -> Integer {
   if @is_zero() { Integer.from_int(0) } else { @coefficients[@degree()] }
 }
 
+// Returns how many times 0 is a root, which in a filter is the length of its delay.
+pub fn IntPolynomial.lowest_power(self) -> Size {
+  require not @is_zero()
+
+  @coefficients.find_where(each => not each.is_zero()) else panic("the last coefficient isn't zero")
+}
+
 fn zeros(count: Size) -> List<Integer> {
   claim result.size == count and every power: Int { term(result, power) == 0 }
   claim every x: Int { value_at(result, x) == 0 }

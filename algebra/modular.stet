@@ -58,20 +58,23 @@ pub fn residue(n: Integer, prime: Int) -> Int {
 }
 
 // Returns the gcd modulo the prime, by Euclid's algorithm, scaled so that it leads with `leading`.
-// The lowest power comes first. The prime mustn't divide both polynomials.
+// The lowest power comes first. Neither polynomial may be zero, and the prime mustn't divide both.
 pub fn polynomial_gcd(a: IntPolynomial, b: IntPolynomial, leading: Int, prime: Int) -> List<Int> {
-  var previous = residues(a, prime), current = residues(b, prime)
+  // The powers of x are set aside, since Euclid's algorithm would take a pass for each of them.
+  (a_power, b_power) = (a.lowest_power(), b.lowest_power())
+  var previous = residues(a.coefficients[a_power..], prime)
+  var current = residues(b.coefficients[b_power..], prime)
   while not current.is_empty() {
     keep_remainder(edit previous, current, prime)
     swap(edit previous, edit current)
   }
 
   scale = leading * inverse(previous[previous.size - 1], prime) % prime
-  previous.map(coefficient => coefficient * scale % prime)
+  List.filled(min(a_power, b_power), 0) + previous.map(coefficient => coefficient * scale % prime)
 }
 
-fn residues(polynomial: IntPolynomial, prime: Int) -> List<Int> {
-  var coefficients = polynomial.coefficients.map(coefficient => residue(coefficient, prime))
+fn residues(numbers: [Integer], prime: Int) -> List<Int> {
+  var coefficients = numbers.map(coefficient => residue(coefficient, prime))
   drop_leading_zeros(edit coefficients)
   coefficients
 }
