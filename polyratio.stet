@@ -16,7 +16,7 @@ part ratio/text
 
 import ./algebra/critical_gains { critical_gains }
 import ./algebra/ends { end_at }
-import ./algebra/factors { RootSplit, add_roots, common_factor, join_roots }
+import ./algebra/factors { Repeated, RootSplit, add_roots, common_factor, join_roots }
 import ./algebra/formal { Formal }
 import ./algebra/fraction { lowest_terms }
 import ./algebra/int_polynomial { IntPolynomial }

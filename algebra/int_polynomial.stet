@@ -85,6 +85,13 @@ pub fn IntPolynomial.one() -> IntPolynomial {
   IntPolynomial.constant(Integer.from_int(1))
 }
 
+// Returns x.
+pub fn IntPolynomial.variable() -> IntPolynomial {
+  claim every x: Int { result.at(x) == x }
+
+  IntPolynomial.new([Integer.from_int(0), Integer.from_int(1)])
+}
+
 pub fn IntPolynomial.is_zero(self) -> Bool { @coefficients.is_empty() }
 
 pub fn IntPolynomial.is_constant(self) -> Bool { @coefficients.size <= 1 }

@@ -51,11 +51,14 @@ pub fn Ratio.partial_fractions(self) -> PartialFractions {
   claim result.holes == @holes()
   claim every z: Point { are_defined_at(result.terms, z) or @bottom.is_zero_at(z) }
 
-  // What's still to be split is `rest / remaining`. Each term takes a pass over `rest`, which is as
+  // What's still to be split is `rest / remaining`. A term can take a pass over `rest`, which is as
   // long as the factors that are left, so the factor that has the most terms goes first.
   var rest = @numerator(), remaining = @bottom, terms = List<Term>()
   for repeated in reverse factors.square_free_factors(@bottom) {
-    invariant every x: Int { adds_back(self, terms, rest, remaining.at(x), x) }
+    invariant every x: Int {
+      adds_back(@filled_at(x), terms, rest.at(x), remaining.at(x), x)
+    }
+
     invariant every z: Point {
       (are_defined_at(terms, z) and not remaining.is_zero_at(z)) or @bottom.is_zero_at(z)
     }
@@ -68,37 +71,20 @@ pub fn Ratio.partial_fractions(self) -> PartialFractions {
       int_polynomial.product_roots(remaining, cofactor, all_copies, z)
     }
 
-    factor = from_whole(repeated.factor)
-    inverse = inverse_modulo(from_whole(cofactor), factor)
-    var group = List<Term>()
-    for lower_power in reverse 0..repeated.multiplicity {
-      invariant every x: Int {
-        adds_back(
-          self,
-          terms + group,
-          rest,
-          cofactor.at(x) * repeated.factor.at(x).power(lower_power),
-          x,
-        )
-      }
-
-      invariant every term in group { term.factor == factor }
-
-      // Taking this term away leaves a multiple of the factor on top, which then cancels.
-      numerator = divide(divide(rest, factor).1.mul(inverse), factor).1
-      next_rest = without_term(rest, numerator, cofactor, repeated.factor)
-      term = Term { numerator, factor, power: lower_power + 1 }
-      proof step_adds_back(self, terms + group, term, rest, next_rest, cofactor)
-      rest = next_rest
-      if not term.numerator.is_zero() { group.push(term) }
+    split = if repeated.factor == IntPolynomial.variable() {
+      split_at_zero(rest, repeated.multiplicity, cofactor)
+    } else {
+      split_over(rest, repeated, cofactor)
     }
 
-    prove every x: Int { terms_at(group + terms, x) == terms_at(terms + group, x) } by {
-      terms_are_joined(group, terms, x)
-      terms_are_joined(terms, group, x)
+    prove every x: Int {
+      adds_back(@filled_at(x), split.terms + terms, split.rest.at(x), cofactor.at(x), x)
+    } by {
+      group_is_moved(@filled_at(x), terms, split, rest.at(x), remaining.at(x), cofactor.at(x), x)
     }
 
-    terms = group + terms
+    terms = split.terms + terms
+    rest = split.rest
     remaining = cofactor
   }
 
@@ -118,6 +104,75 @@ pub fn Ratio.partial_fractions(self) -> PartialFractions {
   }
 
   PartialFractions { polynomial: quotient, terms, holes: @holes() }
+}
+
+// The terms over one factor, and the numerator that's left over the other factors.
+type Split { terms: List<Term>, rest: Polynomial }
+
+// True if this is a split of `numerator / (cofactor * factor^count)`.
+spec fn Split.splits(
+  self,
+  numerator: Polynomial,
+  factor: IntPolynomial,
+  count: Int,
+  cofactor: IntPolynomial,
+) -> Bool {
+  (every term in @terms { whole_of(term.factor) == factor }) and every x: Int {
+    adds_back(
+      numerator.at(x).over(whole_number(cofactor.at(x) * factor.at(x).power(count))),
+      @terms,
+      @rest.at(x),
+      cofactor.at(x),
+      x,
+    )
+  }
+}
+
+fn split_over(original: Polynomial, repeated: Repeated, cofactor: IntPolynomial) -> Split {
+  claim result.splits(original, repeated.factor, repeated.multiplicity, cofactor)
+
+  factor = from_whole(repeated.factor)
+  inverse = inverse_modulo(from_whole(cofactor), factor)
+  var terms = List<Term>(), rest = original
+  for lower_power in reverse 0..repeated.multiplicity {
+    // Taking this term away leaves a multiple of the factor on top, which then cancels.
+    numerator = divide(divide(rest, factor).1.mul(inverse), factor).1
+    rest = without_term(rest, numerator, cofactor, repeated.factor)
+    if not numerator.is_zero() {
+      terms.push(Term { numerator, factor, power: lower_power + 1 })
+    }
+  }
+
+  Split { terms, rest }
+}
+
+// The same, where the factor is x, as in a filter with thousands of taps. Each term then depends
+// only on the lowest coefficient that's left, so the higher ones needn't be touched until their
+// turn.
+fn split_at_zero(original: Polynomial, count: Size, cofactor: IntPolynomial) -> Split {
+  claim result.splits(original, IntPolynomial.variable(), count, cofactor)
+
+  (taps, factor) = (whole_of(original), IntPolynomial.variable())
+  lowest = cofactor.coefficient(0)
+
+  // The numerator is `carry` plus the taps that haven't been reached, over the original's divisor.
+  var terms = List<Term>(), carry = Polynomial.from_ints([])
+  for at in 0..count {
+    low = whole_of(carry)
+      .add_multiple(IntPolynomial.constant(taps.coefficient(at)), divisor_of(carry))
+    (top, bottom) = (low.coefficient(0), divisor_of(carry).mul(lowest))
+    numerator = polynomial.over(IntPolynomial.constant(top), bottom.mul(divisor_of(original)))
+    left = low.scale(lowest).add_multiple(cofactor, top.neg()).checked_div(factor)
+      else panic("a factor leaves no remainder")
+    carry = polynomial.over(left, bottom)
+    if not numerator.is_zero() {
+      terms.push(Term { numerator, factor: from_whole(factor), power: count - at })
+    }
+  }
+
+  unreached = IntPolynomial.new(copy taps.coefficients[min(count, taps.coefficients.size)..])
+  whole = whole_of(carry).add_multiple(unreached, divisor_of(carry))
+  Split { terms, rest: polynomial.over(whole, divisor_of(carry).mul(divisor_of(original))) }
 }
 
 // Returns `(rest - numerator * cofactor) / factor`.

@@ -1,52 +1,72 @@
 // Why the partial fractions add back: each step moves some value from the rest into a term.
 part of polyratio
 
-// The terms so far and `rest / remaining` add up to the ratio at x, unless x is a pole.
-spec fn adds_back(ratio: Ratio, terms: [Term], rest: Polynomial, remaining: Int, x: Int) -> Bool {
-  terms_at(terms, x).plus(rest.at(x).over(whole_number(remaining))).follows(ratio.filled_at(x))
+// The terms so far and `rest / remaining` add up to the goal at x, unless x is a pole.
+spec fn adds_back(goal: Rational, terms: [Term], rest: Rational, remaining: Int, x: Int) -> Bool {
+  terms_at(terms, x).plus(rest.over(whole_number(remaining))).follows(goal)
 }
 
+// Takes `term` out of `rest / (cofactor * factor^term.power)`.
 proof fn step_adds_back(
-  ratio: Ratio,
+  goal: Rational,
   terms: [Term],
   term: Term,
-  rest: Polynomial,
-  next_rest: Polynomial,
-  cofactor: IntPolynomial,
+  rest: Rational,
+  next_rest: Rational,
+  cofactor: Int,
+  x: Int,
 ) {
-  spec factor = whole_of(term.factor)
+  spec factor = whole_of(term.factor).at(x)
   spec after = if term.numerator.is_zero() { terms } else { terms + [term] }
 
-  require term.power >= 1, divisor_of(term.factor).value() == 1
-  require every x: Int {
-    adds_back(ratio, terms, rest, cofactor.at(x) * factor.at(x).power(term.power), x)
-  }
+  require adds_back(goal, terms, rest, cofactor * factor.power(term.power), x)
+  require next_rest.times(whole_number(factor))
+    .equals(rest.minus(term.numerator.at(x).times(whole_number(cofactor))))
 
-  require every x: Int {
-    next_rest.at(x)
-      .times(whole_number(factor.at(x)))
-      .equals(rest.at(x).minus(term.numerator.at(x).times(whole_number(cofactor.at(x)))))
-  }
+  claim adds_back(goal, after, next_rest, cofactor * factor.power(term.power - 1), x)
 
-  claim every x: Int {
-    adds_back(ratio, after, next_rest, cofactor.at(x) * factor.at(x).power(term.power - 1), x)
-  } by {
-    if ratio.filled_at(x).is_defined() {
-      powers_of_one(term.power)
-      lower_power = factor.at(x).power(term.power - 1)
-      prove factor.at(x).power(term.power) == factor.at(x) * lower_power
-      term_is_moved(
-        ratio.filled_at(x),
-        terms_at(terms, x),
-        terms_at(after, x),
-        term.numerator.at(x),
-        rest.at(x),
-        next_rest.at(x),
-        factor.at(x),
-        cofactor.at(x),
-        lower_power,
-      )
-    }
+  if goal.is_defined() {
+    powers_of_one(term.power)
+    lower_power = factor.power(term.power - 1)
+    prove factor.power(term.power) == factor * lower_power
+    term_is_moved(
+      goal,
+      terms_at(terms, x),
+      terms_at(after, x),
+      term.numerator.at(x),
+      rest,
+      next_rest,
+      factor,
+      cofactor,
+      lower_power,
+    )
+  }
+}
+
+// Takes all the terms over one factor out of `rest / remaining`.
+proof fn group_is_moved(
+  goal: Rational,
+  terms: [Term],
+  split: Split,
+  rest: Rational,
+  remaining: Int,
+  cofactor: Int,
+  x: Int,
+) {
+  spec whole = rest.over(whole_number(remaining))
+
+  require adds_back(goal, terms, rest, remaining, x)
+  require adds_back(whole, split.terms, split.rest.at(x), cofactor, x)
+
+  claim adds_back(goal, split.terms + terms, split.rest.at(x), cofactor, x)
+
+  if goal.is_defined() {
+    (earlier, group) = (terms_at(terms, x), terms_at(split.terms, x))
+    left = split.rest.at(x).over(whole_number(cofactor))
+    terms_are_joined(split.terms, terms, x)
+    prove group.plus(earlier).plus(left) == earlier.plus(group.plus(left))
+    rational.plus_keeps_equality(earlier, earlier, group.plus(left), whole)
+    rational.equals_is_transitive(earlier.plus(group.plus(left)), earlier.plus(whole), goal)
   }
 }
 

@@ -75,3 +75,19 @@ test "the parts are simple, and add back to the ratio" (
 
   expect Ratio(distinct, distinct).holes() == distinct
 }
+
+test "the terms at 0 are those that the same ratio has at 1 when it's moved there" (
+  above: [Small],
+  below: [Factor; 2],
+) {
+  // A pole at 0 is split in a way of its own.
+  delayed = multiply(below).mul(product([([1, 0], each(1, 3, 9))]))
+  original = Ratio(Polynomial.from_ints(above.map(n => Int(n))), delayed)
+  terms = original.partial_fractions().terms
+  moved = original.substitute(ratio([1, -1])).partial_fractions().terms
+  expect terms.size == moved.size
+  for at, term in terms {
+    expect term.to_ratio().substitute(ratio([1, -1])) == moved[at].to_ratio()
+    if term.factor.degree() == 1 { expect term.numerator == moved[at].numerator }
+  }
+}
