@@ -14,13 +14,14 @@ part ratio/partial_fractions_proof
 part ratio/stable_gains
 part ratio/text
 
+import big { Integer }
 import ./algebra/critical_gains { critical_gains }
 import ./algebra/ends { end_at }
 import ./algebra/factors { Repeated, RootSplit, add_roots, common_factor, join_roots }
 import ./algebra/formal { Formal }
 import ./algebra/fraction { lowest_terms }
 import ./algebra/int_polynomial { IntPolynomial }
-import ./algebra/integers { is_one }
+import ./algebra/integers { gcd, is_one }
 import ./algebra/point { Point, point_at }
 import ./algebra/polynomial { divide, divisor_of, from_whole, whole_of, written_int_value }
 import ./algebra/rational { sign_of, whole_number }

@@ -291,42 +291,58 @@ pub proof fn parts_sum_to_the_ratio(ratio: Ratio) {
   }
 }
 
-// Adds terms that have the same factor by Horner's rule, so that it only has to cancel once.
+// Adds terms that have the same factor, and only cancels once.
 fn group_sum(terms: [Term]) -> Ratio {
   proved require terms.size > 0, every term in terms { term.factor == terms[0].factor }
   claim every x: Int { result.at(x).matches(terms_at(terms, x)) }
   claim every z: Point { result.is_defined_at(z) == are_defined_at(terms, z) }
 
-  factor = whole_of(terms[0].factor)
-  var numerator = Polynomial.from_ints([]), power = 0
-  for at, term in reverse terms {
-    invariant power == if at < terms.size { terms[at].power } else { 0 }
+  Gathered { top, divisor } = gather(terms)
+  bottom = whole_of(terms[0].factor).pow(terms[0].power).scale(divisor)
+  cancel(top, bottom, IntPolynomial.one())
+}
 
-    // The terms so far add up to `numerator / factor^power`.
-    invariant every x: Int {
-      numerator.at(x)
-        .over(whole_number(factor.at(x).power(power)))
-        .matches(terms_at(terms[at..], x))
-    }
+// Some terms add up to `top / divisor`, over the power of their factor that the first of them has.
+// That isn't in lowest terms, which would take a long gcd.
+type Gathered { top: IntPolynomial, divisor: Integer }
+  claim @divisor.value() > 0
 
-    spec before = numerator
-    raised = numerator.mul(from_whole(factor.pow(term.power - power)))
-    numerator = raised.add(term.numerator)
-    prove every x: Int {
-      numerator.at(x)
-        .over(whole_number(factor.at(x).power(term.power)))
-        .matches(terms_at(terms[at..], x))
-    } by {
-      prove terms[at..] == [term] + terms[at + 1..]
-      term_is_gathered(term, terms[at + 1..], before.at(x), raised.at(x), numerator.at(x), power, x)
-    }
+// Adds the terms up by halves, since one at a time would take a pass over the sum for each.
+fn gather(terms: [Term]) -> Gathered {
+  proved require terms.size > 0, every term in terms { term.factor == terms[0].factor }
 
-    power = term.power
+  first = terms[0]
+  if terms.size == 1 {
+    return Gathered { top: whole_of(first.numerator), divisor: divisor_of(first.numerator) }
   }
 
-  gathered = Term { ..terms[0], numerator }
-  total = gathered.to_ratio()
-  prove every x: Int { total.at(x).matches(terms_at(terms, x)) } by { powers_of_one(power) }
+  middle = terms.size / 2
+  (high, low) = (gather(terms[..middle]), gather(terms[middle..]))
+  common = gcd(high.divisor, low.divisor)
+  (high_scale, low_scale) =
+    (integers.exact_quotient(low.divisor, common), integers.exact_quotient(high.divisor, common))
+  raised = times_power(low.top, whole_of(first.factor), first.power - terms[middle].power)
+  Gathered {
+    top: high.top.scale(high_scale).add_multiple(raised, low_scale),
+    divisor: high.divisor.mul(high_scale),
+  }
+}
 
-  total
+// A power of x is only a shift. Any other has long coefficients, so it's cheaper to multiply by one
+// copy of the factor at a time.
+fn times_power(value: IntPolynomial, factor: IntPolynomial, exponent: Size) -> IntPolynomial {
+  claim every x: Int { result.at(x) == value.at(x) * factor.at(x).power(exponent) }
+
+  if factor == IntPolynomial.variable() {
+    return IntPolynomial.zero().add_multiple(value, Integer.from_int(1), exponent)
+  }
+
+  var product = value
+  for done in 0..exponent {
+    invariant every x: Int { product.at(x) == value.at(x) * factor.at(x).power(done) }
+
+    product = factor.mul(product)
+  }
+
+  product
 }
