@@ -1,12 +1,17 @@
 // Fails if a filter with thousands of poles at 0 isn't split, added back and evaluated in time.
 import polyratio { Fraction, PartialFractions, Polynomial, Ratio }
 import random
-import ./filters { delay, drawn, moving_average }
-import ./stopwatch { Stopwatch }
+import ./filters { delay, drawn, moving_average, sparse }
+import ./stopwatch { Stopwatch, usual_limit }
 
-fn split_and_add_back(edit watch: Stopwatch, name: Str, filter: Ratio) -> PartialFractions {
-  parts = watch.time("{name}, split", () => filter.partial_fractions())
-  if watch.time("{name}, added back", () => parts.sum()) != filter {
+fn split_and_add_back(
+  edit watch: Stopwatch,
+  name: Str,
+  filter: Ratio,
+  limit: Duration = usual_limit,
+) -> PartialFractions {
+  parts = watch.time("{name}, split", limit, () => filter.partial_fractions())
+  if watch.time("{name}, added back", limit, () => parts.sum()) != filter {
     panic("the parts don't add back")
   }
 
@@ -63,10 +68,30 @@ fn time_drawn_taps(edit watch: Stopwatch) {
   }
 }
 
+fn time_average_and_low_pass(edit watch: Stopwatch) {
+  poles = sparse([("1", 2), ("-1.778631778", 1), ("0.800802647", 0)])
+  low_pass = Ratio(Polynomial.from_ints([1, 2, 1]), poles)
+  for (taps, limit, highest) in [
+    (2_048, usual_limit, "1953125/(3203210588z^2047)"),
+    (4_096, 60s, "1953125/(6406421176z^4095)"),
+  ] {
+    name = "an average of {taps} taps and a low-pass"
+    parts = split_and_add_back(edit watch, name, moving_average(taps).mul(low_pass), limit)
+    if "{parts.polynomial}" != "1/{taps}"
+        or parts.terms.size != taps
+        or parts.terms[0].factor != low_pass.denominator()
+        or parts.terms[1].text_in("z") != highest
+        or parts.terms[1..].any(term => "{term.factor}" != "x") {
+      panic("a part is wrong")
+    }
+  }
+}
+
 fn main() -> u8 {
   var watch = Stopwatch {}
   time_one_second_average(edit watch)
   time_drawn_taps(edit watch)
+  time_average_and_low_pass(edit watch)
 
   if watch.is_too_slow { 1 } else { 0 }
 }

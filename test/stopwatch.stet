@@ -2,7 +2,7 @@
 import tasks
 
 // Most jobs take a second or two at most, so this leaves room for a slow machine.
-const usual_limit = 10s
+pub const usual_limit = 10s
 
 pub type Stopwatch { pub is_too_slow: Bool = false }
 
