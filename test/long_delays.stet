@@ -87,11 +87,39 @@ fn time_average_and_low_pass(edit watch: Stopwatch) {
   }
 }
 
+// Returns a stable filter with two complex poles.
+fn resonator(edit rng: random.Rng, digits: Size) -> Ratio {
+  poles = [
+    Fraction.from_int(1),
+    drawn(edit rng, "-1.7", digits - 1),
+    drawn(edit rng, "0.8", digits - 1),
+  ]
+  Ratio(Polynomial.from_ints([1, 2, 1]), Polynomial.new(poles))
+}
+
+// Once a long filter has other poles, each term is longer than the last. No step may then take a
+// long gcd for each term, whatever the taps and the poles are.
+fn time_drawn_poles(edit watch: Stopwatch) {
+  var rng = random.new(1)
+  z = Ratio.variable()
+  for (name, after) in [
+    ("one pole", z.div(z.sub(Ratio.constant(drawn(edit rng, "0.", 16))))),
+    ("two poles of 16 digits", resonator(edit rng, 16)),
+    ("four poles", resonator(edit rng, 9).mul(resonator(edit rng, 9))),
+    ("two double poles", resonator(edit rng, 6).pow(2)),
+    ("an echo", z.pow(100).div(z.pow(100).sub(Ratio.constant(drawn(edit rng, "0.", 9))))),
+  ] {
+    filter = Ratio.from_polynomial(drawn_taps(edit rng, 2_048, 9)).mul(delay(2_047)).mul(after)
+    _ = split_and_add_back(edit watch, "2,048 drawn taps and {name}", filter)
+  }
+}
+
 fn main() -> u8 {
   var watch = Stopwatch {}
   time_one_second_average(edit watch)
   time_drawn_taps(edit watch)
   time_average_and_low_pass(edit watch)
+  time_drawn_poles(edit watch)
 
   if watch.is_too_slow { 1 } else { 0 }
 }
