@@ -23,7 +23,9 @@ import ./algebra/fraction { lowest_terms }
 import ./algebra/int_polynomial { IntPolynomial }
 import ./algebra/integers { gcd, is_one }
 import ./algebra/point { Point, point_at }
-import ./algebra/polynomial { divide, divisor_of, from_whole, whole_of, written_int_value }
+import ./algebra/polynomial {
+  divide, divisor_of, from_whole, over_powers_of, whole_of, written_int_value,
+}
 import ./algebra/rational { sign_of, whole_number }
 import ./algebra/real_roots { real_roots }
 import ./algebra/routh

@@ -34,6 +34,28 @@ pub fn over(whole: IntPolynomial, divisor: Integer) -> Polynomial {
   Polynomial { whole: whole.unscale(common), divisor: exact_quotient(divisor, common) }
 }
 
+// The same as `over`, where each prime factor of the divisor also divides `base`. If the base is
+// short, this takes no long gcd.
+pub fn over_powers_of(base: Integer, whole: IntPolynomial, divisor: Integer) -> Polynomial {
+  require not divisor.is_zero()
+  claim every x: Int {
+    result.at(x).equals(Rational { top: whole.at(x), bottom: divisor.value() })
+  }
+
+  if whole.is_zero() { return over(whole, divisor) }
+
+  // This starts with every prime that's shared, and each pass may double their powers.
+  var common = whole.common_divisor(gcd(divisor, base))
+  loop {
+    more = whole.common_divisor(gcd(divisor, common.mul(common)))
+    if more == common { break }
+    common = more
+  }
+
+  signed = common.mul_int(divisor.sign())
+  Polynomial { whole: whole.unscale(signed), divisor: exact_quotient(divisor, signed) }
+}
+
 pub fn from_whole(take whole: IntPolynomial) -> Polynomial {
   Polynomial { whole, divisor: Integer.from_int(1) }
 }

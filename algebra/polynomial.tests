@@ -55,3 +55,11 @@ test "division leaves a remainder of lower degree" (left: [Coefficient], right: 
   (quotient, remainder) = a.div_rem(b)
   expect quotient.mul(b).add(remainder) == a and remainder.degree() < b.degree()
 }
+
+test "a divisor whose primes are known cancels just as far" (top: [i8; 2], powers: [u8; 4]) {
+  (two, three) = (Integer.from_int(2), Integer.from_int(3))
+  whole = IntPolynomial.new(top[..].map(n => Integer.from_int(n)))
+    .scale(two.pow(powers[0]).mul(three.pow(powers[1])))
+  divisor = two.pow(powers[2]).mul(three.pow(powers[3])).mul_int(each(1, -1))
+  expect over_powers_of(Integer.from_int(each(6, -60)), whole, divisor) == over(whole, divisor)
+}

@@ -155,16 +155,19 @@ fn split_at_zero(original: Polynomial, count: Size, cofactor: IntPolynomial) -> 
   (taps, factor) = (whole_of(original), IntPolynomial.variable())
   lowest = cofactor.coefficient(0)
 
+  // The terms' divisors get ever longer, but have no primes besides this number's.
+  base = lowest.mul(divisor_of(original))
+
   // The numerator is `carry` plus the taps that haven't been reached, over the original's divisor.
   var terms = List<Term>(), carry = Polynomial.from_ints([])
   for at in 0..count {
     low = whole_of(carry)
       .add_multiple(IntPolynomial.constant(taps.coefficient(at)), divisor_of(carry))
     (top, bottom) = (low.coefficient(0), divisor_of(carry).mul(lowest))
-    numerator = polynomial.over(IntPolynomial.constant(top), bottom.mul(divisor_of(original)))
+    numerator = over_powers_of(base, IntPolynomial.constant(top), bottom.mul(divisor_of(original)))
     left = low.scale(lowest).add_multiple(cofactor, top.neg()).checked_div(factor)
       else panic("a factor leaves no remainder")
-    carry = polynomial.over(left, bottom)
+    carry = over_powers_of(base, left, bottom)
     if not numerator.is_zero() {
       terms.push(Term { numerator, factor: from_whole(factor), power: count - at })
     }
