@@ -14,8 +14,11 @@ pub fn Ratio.add(self, other: Ratio) -> Ratio {
     result.is_defined_at(z) == (@is_defined_at(z) and other.is_defined_at(z))
   }
 
-  top = @top.mul(other.bottom).add(other.top.mul(@bottom))
-  cancel(top, @bottom.mul(other.bottom), join_roots(@excluded, other.excluded))
+  // The denominators may share a long number, which would only be multiplied in to cancel again.
+  number = @bottom.common_divisor(other.bottom.content())
+  (own_bottom, other_bottom) = (@bottom.unscale(number), other.bottom.unscale(number))
+  top = @top.mul(other_bottom).add(other.top.mul(own_bottom))
+  cancel(top, @bottom.mul(other_bottom), join_roots(@excluded, other.excluded))
 }
 
 pub fn Ratio.sub(self, other: Ratio) -> Ratio {
