@@ -159,12 +159,16 @@ pub fn split_root(polynomial: IntPolynomial, root: Fraction) -> RootSplit {
 
   // This is primitive, so by Gauss's lemma a quotient by it has whole coefficients.
   linear = IntPolynomial.new([root.numerator.neg(), root.denominator])
+  var rest = polynomial, multiplicity = 0
+  prove every x: Int { linear.at(x) == root.value().bottom * x - root.value().top }
 
   // Copies of the root 0 can be counted at once, and a filter may have thousands.
-  var multiplicity = if root.is_zero() { polynomial.lowest_power() } else { 0 }
-  var rest =
-    polynomial.checked_div(linear.pow(multiplicity)) else panic("a factor leaves no remainder")
-  prove every x: Int { linear.at(x) == root.value().bottom * x - root.value().top }
+  if root.is_zero() and polynomial.lowest_power() > 0 {
+    multiplicity = polynomial.lowest_power()
+    rest =
+      polynomial.checked_div(linear.pow(multiplicity)) else panic("a factor leaves no remainder")
+  }
+
   while rest.checked_div(linear) is some(quotient) {
     // Each pass moves one copy of the root out of `rest`.
     invariant every x: Int {

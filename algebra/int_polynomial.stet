@@ -277,6 +277,19 @@ pub fn IntPolynomial.pow(self, exponent: Size) -> IntPolynomial {
   total
 }
 
+// Returns the terms from x^count up, divided by x^count.
+pub fn IntPolynomial.shifted_down(self, count: Size) -> IntPolynomial {
+  claim every x: Int {
+    result.at(x) == formal.from_terms(@coefficients, count).at(x)
+  } by {
+    shifted_values(self, result, count, 0, x)
+    formal_values(result, x)
+  }
+
+  if count >= @coefficients.size { return IntPolynomial.zero() }
+  IntPolynomial { coefficients: copy @coefficients[count..] }
+}
+
 pub fn IntPolynomial.derivative(self) -> IntPolynomial {
   claim every power: Size { result.term(power) == (power + 1) * @term(power + 1) }
 

@@ -258,3 +258,16 @@ proof fn highest_term_is_top(a: IntPolynomial, power: Int) {
   require a.term(power) != 0, every higher in power + 1..a.coefficients.size { a.term(higher) == 0 }
   claim a.top_term() == a.term(power)
 }
+
+proof fn shifted_values(a: IntPolynomial, shifted: IntPolynomial, count: Int, from: Int, x: Int) {
+  decreases shifted.coefficients.size - from
+  require count >= 0, from >= 0, shifted.coefficients.size == max(0, a.coefficients.size - count)
+  require every power in 0..shifted.coefficients.size {
+    shifted.term(power) == a.term(count + power)
+  }
+
+  claim formal.from_terms(shifted.coefficients, from).at(x)
+    == formal.from_terms(a.coefficients, count + from).at(x)
+
+  if from < shifted.coefficients.size { shifted_values(a, shifted, count, from + 1, x) }
+}

@@ -120,3 +120,9 @@ pub proof fn over_distributes(total: Rational, a: Rational, b: Rational, divisor
 pub proof fn plus_is_associative(a: Rational, b: Rational, c: Rational) {
   claim a.plus(b).plus(c) == a.plus(b.plus(c))
 }
+
+pub proof fn common_factor_cancels(a: Rational, short: Rational, long: Rational, factor: Int) {
+  require factor != 0, a.matches(short), long.bottom == short.bottom * factor
+  require if long.is_defined() { long.top == short.top * factor }
+  claim a.matches(long)
+}

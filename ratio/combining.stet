@@ -18,7 +18,17 @@ pub fn Ratio.add(self, other: Ratio) -> Ratio {
   number = @bottom.common_divisor(other.bottom.content())
   (own_bottom, other_bottom) = (@bottom.unscale(number), other.bottom.unscale(number))
   top = @top.mul(other_bottom).add(other.top.mul(own_bottom))
-  cancel(top, @bottom.mul(other_bottom), join_roots(@excluded, other.excluded))
+  bottom = @bottom.mul(other_bottom)
+  excluded = join_roots(@excluded, other.excluded)
+  total = cancel(top, bottom, excluded)
+  prove every x: Int { total.at(x).matches(@at(x).plus(other.at(x))) } by {
+    (short, long) = (quotient_at(top, bottom, excluded, x), @at(x).plus(other.at(x)))
+    prove if long.is_defined() { long.top == short.top * number.value() }
+    prove long.bottom == short.bottom * number.value()
+    rational.common_factor_cancels(total.at(x), short, long, number.value())
+  }
+
+  total
 }
 
 pub fn Ratio.sub(self, other: Ratio) -> Ratio {

@@ -72,7 +72,7 @@ pub fn Ratio.partial_fractions(self) -> PartialFractions {
     }
 
     split = if repeated.factor == IntPolynomial.variable() {
-      split_at_zero(rest, repeated.multiplicity, cofactor)
+      split_at_zero(rest, repeated, cofactor)
     } else {
       split_over(rest, repeated, cofactor)
     }
@@ -109,38 +109,30 @@ pub fn Ratio.partial_fractions(self) -> PartialFractions {
 // The terms over one factor, and the numerator that's left over the other factors.
 type Split { terms: List<Term>, rest: Polynomial }
 
-// True if this is a split of `numerator / (cofactor * factor^count)`.
-spec fn Split.splits(
-  self,
-  numerator: Polynomial,
-  factor: IntPolynomial,
-  count: Int,
-  cofactor: IntPolynomial,
-) -> Bool {
-  (every term in @terms { whole_of(term.factor) == factor }) and every x: Int {
-    adds_back(
-      numerator.at(x).over(whole_number(cofactor.at(x) * factor.at(x).power(count))),
-      @terms,
-      @rest.at(x),
-      cofactor.at(x),
-      x,
-    )
-  }
-}
-
 fn split_over(original: Polynomial, repeated: Repeated, cofactor: IntPolynomial) -> Split {
-  claim result.splits(original, repeated.factor, repeated.multiplicity, cofactor)
+  spec goal = Unsplit { numerator: original, repeated, cofactor }
+
+  claim result.splits(goal)
 
   factor = from_whole(repeated.factor)
   inverse = inverse_modulo(from_whole(cofactor), factor)
   var terms = List<Term>(), rest = original
   for lower_power in reverse 0..repeated.multiplicity {
+    invariant every term in terms { whole_of(term.factor) == repeated.factor }
+    invariant every x: Int { goal.is_sum(terms, rest.at(x), lower_power, x) }
+
     // Taking this term away leaves a multiple of the factor on top, which then cancels.
     numerator = divide(divide(rest, factor).1.mul(inverse), factor).1
-    rest = without_term(rest, numerator, cofactor, repeated.factor)
-    if not numerator.is_zero() {
-      terms.push(Term { numerator, factor, power: lower_power + 1 })
+    next_rest = without_term(rest, numerator, cofactor, repeated.factor)
+    term = Term { numerator, factor, power: lower_power + 1 }
+    prove every x: Int {
+      goal.is_sum(with_term(terms, term), next_rest.at(x), lower_power, x)
+    } by {
+      step_adds_back(goal, terms, term, rest.at(x), next_rest.at(x), x)
     }
+
+    rest = next_rest
+    if not term.numerator.is_zero() { terms.push(term) }
   }
 
   Split { terms, rest }
@@ -149,33 +141,119 @@ fn split_over(original: Polynomial, repeated: Repeated, cofactor: IntPolynomial)
 // The same, where the factor is x, as in a filter with thousands of taps. Each term then depends
 // only on the lowest coefficient that's left, so the higher ones needn't be touched until their
 // turn.
-fn split_at_zero(original: Polynomial, count: Size, cofactor: IntPolynomial) -> Split {
-  claim result.splits(original, IntPolynomial.variable(), count, cofactor)
+fn split_at_zero(original: Polynomial, repeated: Repeated, cofactor: IntPolynomial) -> Split {
+  spec goal = Unsplit { numerator: original, repeated, cofactor }
 
-  (taps, factor) = (whole_of(original), IntPolynomial.variable())
-  lowest = cofactor.coefficient(0)
+  proved require every x: Int { repeated.factor.at(x) == x }
+  claim result.splits(goal)
 
-  // The terms' divisors get ever longer, but have no primes besides this number's.
-  base = lowest.mul(divisor_of(original))
-
-  // The numerator is `carry` plus the taps that haven't been reached, over the original's divisor.
+  // What's still to be split is `carry` plus the taps that haven't been reached, over `divisor`.
+  (taps, divisor, count) = (whole_of(original), divisor_of(original), repeated.multiplicity)
   var terms = List<Term>(), carry = Polynomial.from_ints([])
-  for at in 0..count {
-    low = whole_of(carry)
-      .add_multiple(IntPolynomial.constant(taps.coefficient(at)), divisor_of(carry))
-    (top, bottom) = (low.coefficient(0), divisor_of(carry).mul(lowest))
-    numerator = over_powers_of(base, IntPolynomial.constant(top), bottom.mul(divisor_of(original)))
-    left = low.scale(lowest).add_multiple(cofactor, top.neg()).checked_div(factor)
-      else panic("a factor leaves no remainder")
-    carry = over_powers_of(base, left, bottom)
-    if not numerator.is_zero() {
-      terms.push(Term { numerator, factor: from_whole(factor), power: count - at })
-    }
+  prove every x: Int { goal.is_sum(terms, goal.rest_at(carry, 0, x), count, x) } by {
+    int_polynomial.formal_values(taps, x)
+    rest_is_replaced(goal, terms, original.at(x), goal.rest_at(carry, 0, x), count, x)
   }
 
-  unreached = IntPolynomial.new(copy taps.coefficients[min(count, taps.coefficients.size)..])
-  whole = whole_of(carry).add_multiple(unreached, divisor_of(carry))
-  Split { terms, rest: polynomial.over(whole, divisor_of(carry).mul(divisor_of(original))) }
+  for at in 0..count {
+    invariant every term in terms { whole_of(term.factor) == repeated.factor }
+    invariant every x: Int {
+      goal.is_sum(terms, goal.rest_at(carry, at, x), count - at, x)
+    }
+
+    (numerator, next) = take_lowest(carry, taps.coefficient(at), divisor, cofactor)
+    term = Term { numerator, factor: from_whole(repeated.factor), power: count - at }
+    prove every x: Int {
+      goal.is_sum(with_term(terms, term), goal.rest_at(next, at + 1, x), term.power - 1, x)
+    } by {
+      tap_is_reached(goal, carry, next, term.numerator.at(x), at, x)
+      step_adds_back(
+        goal,
+        terms,
+        term,
+        goal.rest_at(carry, at, x),
+        goal.rest_at(next, at + 1, x),
+        x,
+      )
+    }
+
+    carry = next
+    if not term.numerator.is_zero() { terms.push(term) }
+  }
+
+  whole = whole_of(carry).add_multiple(taps.shifted_down(count), divisor_of(carry))
+  rest = polynomial.over(whole, divisor_of(carry).mul(divisor))
+  prove every x: Int { goal.is_sum(terms, rest.at(x), 0, x) } by {
+    rest_is_replaced(goal, terms, goal.rest_at(carry, count, x), rest.at(x), 0, x)
+  }
+
+  Split { terms, rest }
+}
+
+// Takes the multiple of the cofactor from `carry + tap` that leaves a multiple of x. Returns that
+// multiple over `divisor`, which is a term's numerator, and what's left over x, the next carry.
+fn take_lowest(
+  carry: Polynomial,
+  tap: Integer,
+  divisor: Integer,
+  cofactor: IntPolynomial,
+) -> (Polynomial, Polynomial) {
+  proved require divisor.value() > 0
+  claim every x: Int {
+    is_taken(
+      carry.at(x),
+      tap.value(),
+      divisor.value(),
+      cofactor.at(x),
+      result.0.at(x),
+      result.1.at(x),
+      x,
+    )
+  }
+
+  lowest = cofactor.coefficient(0)
+  low = whole_of(carry).add_multiple(IntPolynomial.constant(tap), divisor_of(carry))
+  (top, bottom) = (low.coefficient(0), divisor_of(carry).mul(lowest))
+  left = low.scale(lowest).add_multiple(cofactor, top.neg()).checked_div(IntPolynomial.variable())
+    else panic("a factor leaves no remainder")
+
+  prove every x: Int {
+    left.at(x) * x
+      == lowest.value() * (carry.at(x).top + carry.at(x).bottom * tap.value())
+        - top.value() * cofactor.at(x)
+  } by {
+    prove low.at(x) == carry.at(x).top + carry.at(x).bottom * tap.value()
+  }
+
+  // Each carry's divisor is longer than the last, but they all have only the primes of `lowest`.
+  numerator = over_powers_of(lowest.mul(divisor), IntPolynomial.constant(top), bottom.mul(divisor))
+  next_carry = over_powers_of(lowest, left, bottom)
+  prove every x: Int {
+    is_taken(
+      carry.at(x),
+      tap.value(),
+      divisor.value(),
+      cofactor.at(x),
+      numerator.at(x),
+      next_carry.at(x),
+      x,
+    )
+  } by {
+    lowest_is_taken(
+      carry.at(x),
+      tap.value(),
+      divisor.value(),
+      cofactor.at(x),
+      numerator.at(x),
+      next_carry.at(x),
+      x,
+      lowest.value(),
+      low.term(0),
+      left.at(x),
+    )
+  }
+
+  (numerator, next_carry)
 }
 
 // Returns `(rest - numerator * cofactor) / factor`.
@@ -302,7 +380,16 @@ fn group_sum(terms: [Term]) -> Ratio {
 
   Gathered { top, divisor } = gather(terms)
   bottom = whole_of(terms[0].factor).pow(terms[0].power).scale(divisor)
-  cancel(top, bottom, IntPolynomial.one())
+  total = cancel(top, bottom, IntPolynomial.one())
+  prove every x: Int { total.at(x).matches(terms_at(terms, x)) } by {
+    matches_is_transitive(
+      total.at(x),
+      Rational { top: top.at(x), bottom: bottom.at(x) },
+      terms_at(terms, x),
+    )
+  }
+
+  total
 }
 
 // Some terms add up to `top / divisor`, over the power of their factor that the first of them has.
@@ -313,9 +400,12 @@ type Gathered { top: IntPolynomial, divisor: Integer }
 // Adds the terms up by halves, since one at a time would take a pass over the sum for each.
 fn gather(terms: [Term]) -> Gathered {
   proved require terms.size > 0, every term in terms { term.factor == terms[0].factor }
+  decreases terms.size
+  claim every x: Int { result.at(terms[0], x).matches(terms_at(terms, x)) }
 
   first = terms[0]
   if terms.size == 1 {
+    proof powers_of_one(first.power)
     return Gathered { top: whole_of(first.numerator), divisor: divisor_of(first.numerator) }
   }
 
@@ -325,10 +415,34 @@ fn gather(terms: [Term]) -> Gathered {
   (high_scale, low_scale) =
     (integers.exact_quotient(low.divisor, common), integers.exact_quotient(high.divisor, common))
   raised = times_power(low.top, whole_of(first.factor), first.power - terms[middle].power)
-  Gathered {
+  both = Gathered {
     top: high.top.scale(high_scale).add_multiple(raised, low_scale),
     divisor: high.divisor.mul(high_scale),
   }
+
+  prove every x: Int { both.at(first, x).matches(terms_at(terms, x)) } by {
+    prove terms == terms[..middle] + terms[middle..]
+    terms_are_joined(terms[..middle], terms[middle..], x)
+    halves_are_gathered(
+      both,
+      high,
+      low,
+      first,
+      terms[middle],
+      high_scale.value(),
+      low_scale.value(),
+      x,
+    )
+    sums_match(
+      both.at(first, x),
+      high.at(first, x),
+      terms_at(terms[..middle], x),
+      low.at(terms[middle], x),
+      terms_at(terms[middle..], x),
+    )
+  }
+
+  both
 }
 
 // A power of x is only a shift. Any other has long coefficients, so it's cheaper to multiply by one

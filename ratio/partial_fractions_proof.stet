@@ -6,31 +6,53 @@ spec fn adds_back(goal: Rational, terms: [Term], rest: Rational, remaining: Int,
   terms_at(terms, x).plus(rest.over(whole_number(remaining))).follows(goal)
 }
 
+// `numerator / (cofactor * factor^multiplicity)`.
+spec data Unsplit { numerator: Polynomial, repeated: Repeated, cofactor: IntPolynomial }
+
+spec fn Unsplit.at(self, x: Int) -> Rational {
+  @numerator.at(x)
+    .over(whole_number(@cofactor.at(x) * @repeated.factor.at(x).power(@repeated.multiplicity)))
+}
+
+// True if the terms and `rest / (cofactor * factor^power)` add up to this at x.
+spec fn Unsplit.is_sum(self, terms: [Term], rest: Rational, power: Int, x: Int) -> Bool {
+  adds_back(@at(x), terms, rest, @cofactor.at(x) * @repeated.factor.at(x).power(power), x)
+}
+
+spec fn Split.splits(self, goal: Unsplit) -> Bool {
+  (every term in @terms { whole_of(term.factor) == goal.repeated.factor }) and every x: Int {
+    adds_back(goal.at(x), @terms, @rest.at(x), goal.cofactor.at(x), x)
+  }
+}
+
+spec fn with_term(terms: [Term], term: Term) -> [Term] {
+  if term.numerator.is_zero() { terms } else { terms + [term] }
+}
+
 // Takes `term` out of `rest / (cofactor * factor^term.power)`.
 proof fn step_adds_back(
-  goal: Rational,
+  goal: Unsplit,
   terms: [Term],
   term: Term,
   rest: Rational,
   next_rest: Rational,
-  cofactor: Int,
   x: Int,
 ) {
-  spec factor = whole_of(term.factor).at(x)
-  spec after = if term.numerator.is_zero() { terms } else { terms + [term] }
+  spec (factor, cofactor) = (goal.repeated.factor.at(x), goal.cofactor.at(x))
+  spec after = with_term(terms, term)
 
-  require adds_back(goal, terms, rest, cofactor * factor.power(term.power), x)
+  require whole_of(term.factor) == goal.repeated.factor, goal.is_sum(terms, rest, term.power, x)
   require next_rest.times(whole_number(factor))
     .equals(rest.minus(term.numerator.at(x).times(whole_number(cofactor))))
 
-  claim adds_back(goal, after, next_rest, cofactor * factor.power(term.power - 1), x)
+  claim goal.is_sum(after, next_rest, term.power - 1, x)
 
-  if goal.is_defined() {
+  if goal.at(x).is_defined() {
     powers_of_one(term.power)
     lower_power = factor.power(term.power - 1)
     prove factor.power(term.power) == factor * lower_power
     term_is_moved(
-      goal,
+      goal.at(x),
       terms_at(terms, x),
       terms_at(after, x),
       term.numerator.at(x),
@@ -155,6 +177,133 @@ proof fn rest_becomes_polynomial(
   rational.plus_keeps_equality(terms, terms, quotient, rest.over(whole_number(remaining)))
 }
 
+proof fn rest_is_replaced(
+  goal: Unsplit,
+  terms: [Term],
+  rest: Rational,
+  same: Rational,
+  power: Int,
+  x: Int,
+) {
+  require goal.is_sum(terms, rest, power, x), same.equals(rest)
+  claim goal.is_sum(terms, same, power, x)
+
+  if goal.at(x).is_defined() {
+    done = terms_at(terms, x)
+    by = whole_number(goal.cofactor.at(x) * goal.repeated.factor.at(x).power(power))
+    rational.plus_keeps_equality(done, done, same.over(by), rest.over(by))
+    rational.equals_is_transitive(done.plus(same.over(by)), done.plus(rest.over(by)), goal.at(x))
+  }
+}
+
+// The numerator that's left in `split_at_zero`, once it has reached this many taps.
+spec fn Unsplit.rest_at(self, carry: Polynomial, reached: Int, x: Int) -> Rational {
+  taps = formal.from_terms(whole_of(@numerator).coefficients, reached).at(x)
+  carry.at(x).plus(whole_number(taps)).over(whole_number(divisor_of(@numerator).value()))
+}
+
+// `x * next` is `carry + tap - divisor * numerator * cofactor`.
+spec fn is_taken(
+  carry: Rational,
+  tap: Int,
+  divisor: Int,
+  cofactor: Int,
+  numerator: Rational,
+  next: Rational,
+  x: Int,
+) -> Bool {
+  next.times(whole_number(x))
+    .equals(carry.plus(whole_number(tap)).minus(numerator.times(whole_number(divisor * cofactor))))
+}
+
+proof fn lowest_is_taken(
+  carry: Rational,
+  tap: Int,
+  divisor: Int,
+  cofactor: Int,
+  numerator: Rational,
+  next: Rational,
+  x: Int,
+  lowest: Int,
+  top: Int,
+  left: Int,
+) {
+  spec bottom = carry.bottom * lowest
+
+  require left * x == lowest * (carry.top + carry.bottom * tap) - top * cofactor
+  require numerator.equals(Rational { top, bottom: bottom * divisor }),
+    next.equals(Rational { top: left, bottom })
+
+  claim is_taken(carry, tap, divisor, cofactor, numerator, next, x)
+
+  (low, taken) = (carry.plus(whole_number(tap)), Rational { top: top * cofactor, bottom })
+  multiple = numerator.times(whole_number(divisor * cofactor))
+  prove taken.equals(multiple)
+  rational.plus_keeps_equality(low, low, taken.negated(), multiple.negated())
+  prove next.times(whole_number(x)).equals(Rational { top: left * x, bottom })
+  rational.equals_is_transitive(
+    next.times(whole_number(x)),
+    Rational { top: left * x, bottom },
+    low.minus(taken),
+  )
+  rational.equals_is_transitive(next.times(whole_number(x)), low.minus(taken), low.minus(multiple))
+}
+
+proof fn tap_is_reached(
+  goal: Unsplit,
+  carry: Polynomial,
+  next: Polynomial,
+  numerator: Rational,
+  reached: Int,
+  x: Int,
+) {
+  spec (taps, divisor) = (whole_of(goal.numerator), divisor_of(goal.numerator).value())
+  spec (tap, cofactor) = (taps.term(reached), goal.cofactor.at(x))
+
+  require reached >= 0, is_taken(carry.at(x), tap, divisor, cofactor, numerator, next.at(x), x)
+
+  claim goal.rest_at(next, reached + 1, x)
+    .times(whole_number(x))
+    .equals(goal.rest_at(carry, reached, x).minus(numerator.times(whole_number(cofactor))))
+
+  higher = formal.from_terms(taps.coefficients, reached + 1).at(x)
+  prove formal.from_terms(taps.coefficients, reached).at(x) == tap + x * higher
+  higher_taps_are_carried(carry.at(x), tap, divisor, cofactor, numerator, next.at(x), x, higher)
+}
+
+proof fn higher_taps_are_carried(
+  carry: Rational,
+  tap: Int,
+  divisor: Int,
+  cofactor: Int,
+  numerator: Rational,
+  next: Rational,
+  x: Int,
+  higher: Int,
+) {
+  require divisor != 0, is_taken(carry, tap, divisor, cofactor, numerator, next, x)
+  claim next.plus(whole_number(higher))
+    .over(whole_number(divisor))
+    .times(whole_number(x))
+    .equals(
+      carry.plus(whole_number(tap + x * higher))
+        .over(whole_number(divisor))
+        .minus(numerator.times(whole_number(cofactor)))
+    )
+
+  prove carry.is_defined() and next.is_defined() and numerator.is_defined()
+
+  multiply_both_sides(
+    next.top * x * carry.bottom * numerator.bottom,
+    (
+      (carry.top + tap * carry.bottom) * numerator.bottom
+        - numerator.top * divisor * cofactor * carry.bottom
+    ) * next.bottom,
+    divisor,
+  )
+  prove carry.bottom * divisor * numerator.bottom != 0 and next.bottom * divisor != 0
+}
+
 // The rest is about `sum`, which adds the terms up in groups.
 proof fn terms_are_joined(a: [Term], b: [Term], x: Int) {
   decreases b.size
@@ -187,69 +336,64 @@ proof fn group_is_added(
   }
 }
 
-// One step of Horner's rule. The `lower` terms add up to `before / factor^power`.
-proof fn term_is_gathered(
-  term: Term,
-  lower: [Term],
-  before: Rational,
-  raised: Rational,
-  after: Rational,
-  power: Int,
+spec fn Gathered.at(self, first: Term, x: Int) -> Rational {
+  Rational {
+    top: @top.at(x),
+    bottom: @divisor.value() * whole_of(first.factor).at(x).power(first.power),
+  }
+}
+
+// `first` and `middle` are the first terms of the two halves.
+proof fn halves_are_gathered(
+  both: Gathered,
+  high: Gathered,
+  low: Gathered,
+  first: Term,
+  middle: Term,
+  high_scale: Int,
+  low_scale: Int,
   x: Int,
 ) {
-  spec factor = whole_of(term.factor).at(x)
+  spec (factor, gap) = (whole_of(first.factor).at(x), first.power - middle.power)
 
-  require 0 <= power <= term.power
-  require before.over(whole_number(factor.power(power))).matches(terms_at(lower, x))
-  require raised.equals(before.times(whole_number(factor.power(term.power - power))))
-  require after.equals(raised.plus(term.numerator.at(x)))
+  require gap >= 0, whole_of(middle.factor) == whole_of(first.factor)
+  require both.divisor.value() == high.divisor.value() * high_scale,
+    both.divisor.value() == low.divisor.value() * low_scale
+  require both.top.at(x)
+    == high_scale * high.top.at(x) + low_scale * (low.top.at(x) * factor.power(gap))
 
-  claim after.over(whole_number(factor.power(term.power))).matches(terms_at([term] + lower, x))
+  claim both.at(first, x).matches(high.at(first, x).plus(low.at(middle, x)))
 
-  terms_are_joined([term], lower, x)
-  powers_of_one(term.power)
-  power_of_sum(factor, power, term.power - power)
+  power_of_sum(factor, middle.power, gap)
   over_one_denominator(
-    term.numerator.at(x),
-    terms_at(lower, x),
-    before,
-    raised,
-    after,
-    factor.power(power),
-    factor.power(term.power - power),
+    both.at(first, x),
+    high.at(first, x),
+    high_scale,
+    low.at(middle, x),
+    low_scale * factor.power(gap),
   )
 }
 
 proof fn over_one_denominator(
-  numerator: Rational,
-  lower: Rational,
-  before: Rational,
-  raised: Rational,
-  after: Rational,
-  low: Int,
-  extra: Int,
+  total: Rational,
+  a: Rational,
+  a_scale: Int,
+  b: Rational,
+  b_scale: Int,
 ) {
-  spec high = whole_number(low * extra)
+  require a_scale != 0, total.bottom == a.bottom * a_scale, total.bottom == b.bottom * b_scale
+  require total.top == a.top * a_scale + b.top * b_scale
+  claim total.matches(a.plus(b))
+}
 
-  require before.over(whole_number(low)).matches(lower)
-  require raised.equals(before.times(whole_number(extra))), after.equals(raised.plus(numerator))
+proof fn sums_match(total: Rational, a: Rational, same_a: Rational, b: Rational, same_b: Rational) {
+  require total.matches(a.plus(b)), a.matches(same_a), b.matches(same_b)
+  claim total.matches(same_a.plus(same_b))
 
-  claim after.over(high).matches(numerator.over(high).plus(lower))
+  if total.is_defined() { rational.plus_keeps_equality(a, same_a, b, same_b) }
+}
 
-  if low * extra != 0 {
-    prove raised.over(high).equals(before.over(whole_number(low)))
-    rational.equals_is_transitive(raised.over(high), before.over(whole_number(low)), lower)
-    rational.plus_keeps_equality(
-      numerator.over(high),
-      numerator.over(high),
-      raised.over(high),
-      lower,
-    )
-    rational.over_distributes(after, numerator, raised, low * extra)
-    rational.equals_is_transitive(
-      after.over(high),
-      numerator.over(high).plus(raised.over(high)),
-      numerator.over(high).plus(lower),
-    )
-  }
+proof fn matches_is_transitive(a: Rational, b: Rational, c: Rational) {
+  require a.matches(b), b.matches(c)
+  claim a.matches(c)
 }
