@@ -31,9 +31,6 @@ spec fn Exact.less_multiple(self, other: Exact, above: Exact, pivot: Exact) -> E
 proof fn product_is_at_most(a: Int, a_bound: Int, b: Int, b_bound: Int) {
   require is_at_most(a, a_bound), is_at_most(b, b_bound)
   claim is_at_most(a * b, a_bound * b_bound)
-
-  prove (a_bound - a) * (b_bound - b) >= 0 and (a_bound + a) * (b_bound + b) >= 0
-  prove (a_bound - a) * (b_bound + b) >= 0 and (a_bound + a) * (b_bound - b) >= 0
 }
 
 proof fn product_is_within(
@@ -49,8 +46,6 @@ proof fn product_is_within(
     .is_within(a_center.abs() * b_error + a_error * (b_center.abs() + b_error), a_center * b_center)
 
   (a_off, b_off) = (a.value - a.scale * a_center, b.value - b.scale * b_center)
-  product_is_at_most(a.scale, a.scale, a_center, a_center.abs())
-  product_is_at_most(b.scale, b.scale, b_center, b_center.abs())
   product_is_at_most(a.scale * a_center, a.scale * a_center.abs(), b_off, b.scale * b_error)
   product_is_at_most(
     a_off,
@@ -74,15 +69,10 @@ proof fn quotient_is_within(above: Estimate, pivot: Estimate, unit: Int, center:
 
   (a_off, p_off) = (a.value - a.scale * a_center, p.value - p.scale * p_center)
   both = a.scale * p.scale
-  prove a_error >= 0 and p_error >= 0
-  prove error >= 0
   product_is_at_most(both, both, a_center * unit - center * p_center, p_center)
   product_is_at_most(p.scale * unit, p.scale * unit, a_off, a.scale * a_error)
-  product_is_at_most(a.scale, a.scale, center, center.abs())
   product_is_at_most(a.scale * center, a.scale * center.abs(), p_off, p.scale * p_error)
-  prove is_at_most(a.value * p.scale * unit - a.scale * p.value * center, both * miss)
   scale_both(miss, error * (p_center - p_error), both)
-  scale_both(p.scale * (p_center - p_error), p.value, a.scale * error)
 }
 
 proof fn difference_is_within(
@@ -102,13 +92,6 @@ proof fn difference_is_within(
   )
 
   scale = pivot.value * above.scale
-  same_number_is_within(
-    Exact { value: pivot.value * own.exact.value, scale },
-    own.exact,
-    pivot.value,
-    own.center.value(),
-    own.error.value(),
-  )
   same_number_is_within(
     multiple.exact,
     Exact { value: above.value * other.value, scale },

@@ -49,14 +49,14 @@ fn try_table(polynomial: IntPolynomial, bits: Size) -> Attempt {
 
   for power in reverse 0..degree {
     invariant is_row(upper, power) and is_row(lower, power - 1) and upper.term(power) > 0
+
+    // The question passes down the table, until the last rows answer it.
     invariant if rows_are_clear(upper, lower, count) { has_no_unstable_root(polynomial) }
 
     is_positive = lower.is_positive(power) else return :unsure(degree - 1 - power)
     if not is_positive { return :settled(false) }
     next = upper.eliminated(power + 1, lower, 1).rounded(bits, power)
     spec step = Step { upper, lower, next, pivot: lower.term(power), above: upper.term(power + 1) }
-    prove every i in 0..count { step.holds_for(i) }
-    prove is_row(next, power - 1)
     prove if rows_are_clear(lower, next, count) { rows_are_clear(upper, lower, count) } by {
       step_keeps_rows_clear(step, count)
     }

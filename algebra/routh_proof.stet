@@ -139,7 +139,6 @@ proof fn rows_add_up(
 
   if count > 0 {
     rows_add_up(polynomial, upper, lower, factor, point, count - 1)
-    prove polynomial.term(count - 1) == factor * (upper.term(count - 1) + lower.term(count - 1))
   }
 }
 
@@ -156,8 +155,6 @@ proof fn step_at_point(step: Step, point: UnstablePoint, count: Int) {
     == row_value(step.upper, point, count + 1)
       .scaled(step.pivot)
       .plus(point.top.times(row_value(step.lower, point, count)).scaled(-step.above))
-
-  prove step.holds_for(count)
 
   if count > 0 {
     step_at_point(step, point, count - 1)
@@ -195,13 +192,6 @@ proof fn step_at_next_term(
         point.top.times(lower.scaled(point.bottom).plus(raised.scaled(step.lower.term(power - 1))))
           .scaled(-step.above)
       )
-
-  prove next.scaled(point.bottom)
-    == upper.scaled(step.pivot)
-      .plus(point.top.times(lower).scaled(-step.above))
-      .scaled(point.bottom)
-  prove higher.scaled(step.next.term(power))
-    == higher.scaled(step.pivot * step.upper.term(power) - step.above * step.lower.term(power - 1))
 }
 
 // The norms of the lower two rows add up to at most this many times those of the upper two.
@@ -296,7 +286,6 @@ proof fn norms_of_a_difference(a: Complex, p: Int, b: Complex, q: Int, c: Comple
   norm_of_a_sum(a.scaled(p), b.scaled(-q))
   norm_of_a_sum(a.scaled(p), c.scaled(-1))
   prove a.scaled(p).plus(c.scaled(-1)).norm() == q * q * b.norm()
-  prove a.scaled(p).norm() == p * p * a.norm() and c.scaled(-1).norm() == c.norm()
 }
 
 // The norms of three rows at a point, of x times the lower one, and of the point's own two parts.

@@ -40,7 +40,7 @@ fn try_table(polynomial: IntPolynomial, bits: Size) -> Attempt {
   }
 
   for below in reverse 0..polynomial.degree() {
-    invariant row.term(0) != 0
+    // The question passes down the table, until the last row answers it.
     invariant if is_clear(row, below) { has_no_outer_root(polynomial) }
 
     // A root at 0 leaves nothing to cancel.

@@ -83,7 +83,6 @@ proof fn first_row_decides(polynomial: IntPolynomial, row: Row) {
         >= square(z.bottom.power(degree))
     } by {
       first_row_value(polynomial, row, z, degree)
-      prove is_clear_at(row, degree, margin.value, z)
     }
   }
 }
@@ -99,10 +98,7 @@ proof fn first_row_value(polynomial: IntPolynomial, row: Row, z: OuterPoint, las
   claim value_over(formal.from_terms(polynomial.coefficients, degree - last), z.top, z.bottom, last)
     == backward(row, z, last)
 
-  if last >= 0 {
-    first_row_value(polynomial, row, z, last - 1)
-    prove row.term(last) == polynomial.term(degree - last)
-  }
+  if last >= 0 { first_row_value(polynomial, row, z, last - 1) }
 }
 
 // One step of the table: `next` is `first` times the row, less `last` times its mirror image.
@@ -125,8 +121,6 @@ proof fn step_at_point(step: Step, from: Int, direction: Int, z: OuterPoint, deg
 
   if degree >= 0 {
     step_at_point(step, from + direction, direction, z, degree - 1)
-    prove step.next.term(from)
-      == step.first * step.row.term(from) - step.last * step.row.term(step.degree - from)
   }
 }
 
@@ -168,8 +162,6 @@ proof fn step_keeps_row_clear(step: Step) {
         margin.value,
       )
     }
-
-    prove row_has_margin(step.row, degree, above.value)
   }
 }
 
@@ -203,8 +195,6 @@ proof fn stays_clear(
 
   // The step multiplies the gap between the two norms by a positive number.
   gap_is_scaled(row.backward, row.forward, a, b)
-  prove large - small == (square(a) - square(b)) * (row.backward.norm() - row.forward.norm())
-  prove row.forward.norm() <= row.backward.norm()
 
   difference_is_bounded(row.backward, row.forward, a, b)
   scale_both(square(z.bottom) * next.backward.norm(), 4 * square(a) * row.backward.norm(), margin)
@@ -222,7 +212,6 @@ proof fn difference_is_bounded(p: Complex, q: Complex, a: Int, b: Int) {
 
   norm_of_a_sum(p.scaled(a), q.scaled(-b))
   scale_both(square(b), square(a), q.norm())
-  scale_both(q.norm(), p.norm(), square(a))
 }
 
 proof fn last_row_is_clear(row: Row) {
@@ -231,7 +220,6 @@ proof fn last_row_is_clear(row: Row) {
 
   margin = Whole { value: 1 }
   prove every z: OuterPoint { is_clear_at(row, 0, margin.value, z) }
-  prove row_has_margin(row, 0, margin.value)
 }
 
 // This is a check on the definition of `has_no_outer_root`. It finds the root of any az + b that's

@@ -23,8 +23,6 @@ pub fn Ratio.add(self, other: Ratio) -> Ratio {
   total = cancel(top, bottom, excluded)
   prove every x: Int { total.at(x).matches(@at(x).plus(other.at(x))) } by {
     (short, long) = (quotient_at(top, bottom, excluded, x), @at(x).plus(other.at(x)))
-    prove if long.is_defined() { long.top == short.top * number.value() }
-    prove long.bottom == short.bottom * number.value()
     rational.common_factor_cancels(total.at(x), short, long, number.value())
   }
 

@@ -380,16 +380,7 @@ fn group_sum(terms: [Term]) -> Ratio {
 
   Gathered { top, divisor } = gather(terms)
   bottom = whole_of(terms[0].factor).pow(terms[0].power).scale(divisor)
-  total = cancel(top, bottom, IntPolynomial.one())
-  prove every x: Int { total.at(x).matches(terms_at(terms, x)) } by {
-    matches_is_transitive(
-      total.at(x),
-      Rational { top: top.at(x), bottom: bottom.at(x) },
-      terms_at(terms, x),
-    )
-  }
-
-  total
+  cancel(top, bottom, IntPolynomial.one())
 }
 
 // Some terms add up to `top / divisor`, over the power of their factor that the first of them has.

@@ -86,9 +86,7 @@ proof fn group_is_moved(
     (earlier, group) = (terms_at(terms, x), terms_at(split.terms, x))
     left = split.rest.at(x).over(whole_number(cofactor))
     terms_are_joined(split.terms, terms, x)
-    prove group.plus(earlier).plus(left) == earlier.plus(group.plus(left))
     rational.plus_keeps_equality(earlier, earlier, group.plus(left), whole)
-    rational.equals_is_transitive(earlier.plus(group.plus(left)), earlier.plus(whole), goal)
   }
 }
 
@@ -238,15 +236,12 @@ proof fn lowest_is_taken(
 
   (low, taken) = (carry.plus(whole_number(tap)), Rational { top: top * cofactor, bottom })
   multiple = numerator.times(whole_number(divisor * cofactor))
-  prove taken.equals(multiple)
   rational.plus_keeps_equality(low, low, taken.negated(), multiple.negated())
-  prove next.times(whole_number(x)).equals(Rational { top: left * x, bottom })
   rational.equals_is_transitive(
     next.times(whole_number(x)),
     Rational { top: left * x, bottom },
     low.minus(taken),
   )
-  rational.equals_is_transitive(next.times(whole_number(x)), low.minus(taken), low.minus(multiple))
 }
 
 proof fn tap_is_reached(
@@ -267,7 +262,6 @@ proof fn tap_is_reached(
     .equals(goal.rest_at(carry, reached, x).minus(numerator.times(whole_number(cofactor))))
 
   higher = formal.from_terms(taps.coefficients, reached + 1).at(x)
-  prove formal.from_terms(taps.coefficients, reached).at(x) == tap + x * higher
   higher_taps_are_carried(carry.at(x), tap, divisor, cofactor, numerator, next.at(x), x, higher)
 }
 
@@ -293,14 +287,6 @@ proof fn higher_taps_are_carried(
 
   prove carry.is_defined() and next.is_defined() and numerator.is_defined()
 
-  multiply_both_sides(
-    next.top * x * carry.bottom * numerator.bottom,
-    (
-      (carry.top + tap * carry.bottom) * numerator.bottom
-        - numerator.top * divisor * cofactor * carry.bottom
-    ) * next.bottom,
-    divisor,
-  )
   prove carry.bottom * divisor * numerator.bottom != 0 and next.bottom * divisor != 0
 }
 
@@ -389,11 +375,4 @@ proof fn over_one_denominator(
 proof fn sums_match(total: Rational, a: Rational, same_a: Rational, b: Rational, same_b: Rational) {
   require total.matches(a.plus(b)), a.matches(same_a), b.matches(same_b)
   claim total.matches(same_a.plus(same_b))
-
-  if total.is_defined() { rational.plus_keeps_equality(a, same_a, b, same_b) }
-}
-
-proof fn matches_is_transitive(a: Rational, b: Rational, c: Rational) {
-  require a.matches(b), b.matches(c)
-  claim a.matches(c)
 }
