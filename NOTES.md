@@ -14,6 +14,7 @@ None.
 8. A gain lies in a loop's stable ranges exactly when the verdict at that gain is stable.
 9. The ends of those ranges are exact, however close together they are.
 10. A sampled filter is called stable exactly when every pole lies inside the unit circle, however narrowly. So it never is with a pole outside the circle, or on it, even at 1 or -1.
+11. A test of holes passes exactly when all of them are on the stable side, however narrowly and however many there are, so never with one on the boundary.
 
 ## Other rules
 - A point where a factor cancels only in part, as in `x/x^2` at 0, is a pole and not a hole.

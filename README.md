@@ -57,7 +57,7 @@ fn main() {
 ```
 
 - Coefficients are for powers of z, and not of 1/z. If yours are for 1/z, add zeros to the end of the shorter list until both are as long. So 1/(1 - 0.5/z) is `[1, 0]` over `[1, -0.5]`.
-- A filter of order 40 takes under a second with coefficients of 1,000 digits, and about two with 4,000.
+- Long filters and hundreds of holes are fine. See "What's quick and what's slow" below.
 
 ## Tuning a loop
 Give a `Loop` the ratios in series around it, in any order. N is the product of their numerators and D of their denominators, with nothing canceled between parts. At a gain K, the loop's modes are the roots of D + KN.
@@ -105,7 +105,7 @@ fn main() {
 
 - `Loop.new` fails with a `LoopError`, which is the first that fits of `:no_parts`, `:unstable_hole(index)` and `:improper`, where N has a higher degree than D. The index counts from 0, and names the first part with a hole on or right of the imaginary axis. That hole could be a hidden mode or just the trace of an inner loop, so check the part and then pass its `without_holes()`.
 - A loop has a hidden mode if N and D share a root on or right of the axis, and `factor` is their greatest common factor. It's ill-posed at a gain where D + KN is zero or has a lower degree than D.
-- The ranges of a loop of order 20 with six-digit coefficients usually take under half a second. Twenty parts whose poles and zeros are all far apart take two, and forty parts can take twenty. `Loop.new` also tests each part's holes, which is slow if they've piled up (see below).
+- The ranges of a loop of order 20 with six-digit coefficients usually take under half a second. Twenty parts whose poles and zeros are all far apart take two, and forty parts can take twenty. `Loop.new` also tests each part's holes, which takes a tenth of a second for the 190 of a ladder of 20 steps.
 
 ## The other calls
 | To | Call |
@@ -128,8 +128,23 @@ fn main() {
 - A result is undefined wherever its formula is, and `==` compares holes too. So `x/x` isn't 1 until you call `without_holes()`. A call whose result would be defined nowhere fails with `DivisionByZero`.
 - **A canceled pole doesn't count against stability.** If `holes().is_stable()` is true too, then no unstable pole was canceled. A closed loop also has holes at the poles of its parts, so that test can be false for a sound loop around an unstable plant. A `Loop` tells the two apart. In z, test the holes with `is_stable_sampled()`.
 - Partial fractions are over square-free factors, so poles of the same order stay together: `1/(x^2 - 1)` is one term.
-- There's no limit on size, so bound any degree or exponent that comes from outside. With nine-digit coefficients, arithmetic at degree 1,000 takes under a second, and partial fractions at degree 240 take two or three. The stability test takes one or two seconds for (x + 1)(x + 2)…(x + 160).
-- Holes pile up over a long chain of steps. A ladder of 40 coils and capacitors has 780, and takes under a second, but one of 80 takes ten. `holes().is_stable()` takes over ten seconds with just 190. If you don't need the holes, call `without_holes()` after each step.
+
+## What's quick and what's slow
+There's no limit on size, so bound any degree or exponent that comes from outside. These times are for a built program, and hold for other coefficients of about the same length.
+
+| Job | Quick | Slow |
+|-|-|-|
+| Test a long sampled filter | A moving average, a plain delay or an echo is instant, even at 44,100 samples. A delay line of 1,000 with a short filter in its loop or after it, such as a plucked string, takes under half a second | A plucked string takes two seconds at 4,096 samples, and minutes at 44,100 |
+| Test a short one with long coefficients | Order 40 with 4,000 digits is instant, and so is (x + 1)(x + 2)…(x + 160) in s | |
+| Test holes that have piled up | The 781 of a lattice of 40 stages take about five seconds. A ladder's take a tenth of a second for 20 steps, and three seconds for 40 | A lattice of 40 takes 10 to 30 seconds if its k are all near 1 or -1, or one is within 10^-30, and longer if they're nearer still. The 1,770 holes of a ladder of 60 steps take half a minute |
+| Split a filter with no feedback, and call `sum()` | 44,100 taps take under a second | Adding that many terms yourself, one `to_ratio()` at a time |
+| The same, with a low-pass after it | With two poles and nine-digit coefficients, 2,048 taps take under a second and 4,096 take four. Twice the digits or twice the poles take up to three times as long | Each term is longer than the last, so 8,192 taps take ten seconds or more, and 44,100 would fill gigabytes |
+| Split other ratios | Degree 240 with nine-digit coefficients takes two or three seconds | A pole of high order that isn't at 0 takes about six seconds to split and add back at order 1,400, and about eight times that at twice the order |
+| Evaluate, or take a limit | 44,100 taps are instant at 0, 1 and -1, and take half a second at 0.9 | They take ten seconds at a point with nine digits |
+| Do arithmetic | Degree 1,000 with nine-digit coefficients takes under a second, and so does putting 44,100 taps in series with a short filter | Adding two filters of 44,100 taps takes six seconds, and multiplying them takes nearly two minutes |
+| Take a long chain of steps | A ladder of 40 coils and capacitors gathers 780 holes, and takes under a second | One of 80 takes ten seconds, and a counting formula of 300 steps takes minutes. If you don't need the holes, call `without_holes()` after each step |
+
+The stability tests are quick because they work to only as many digits as the verdict needs, with a bound on every error. That never changes a verdict.
 
 ## What's proved
 The proofs say what a call gives if it returns. That it does return, and how soon, is only tested.
@@ -141,7 +156,7 @@ The proofs say what a call gives if it returns. That it does return, and how soo
 - **Evaluation.** `evaluate` reports a pole exactly at a root of `denominator()`, a hole exactly at any other root of `holes()`, and otherwise a value. The value, or the hole's limit, is exact.
 - **Limits.** A limit at a value or a hole is exact. At a pole or at infinity, it follows the textbook rules for the pole's order or the highest terms.
 - **Partial fractions.** The parts add up to the ratio's value wherever it has one, and carry its holes. Their `sum()` has the same values and holes, except that nothing is proved of it at the ratio's poles.
-- **Stability.** If `is_stable()` is true, there's no pole on or right of the imaginary axis, even an irrational one such as i√2. If `is_stable_sampled()` is true, there's none on or outside the unit circle, however narrowly. The same goes for a polynomial's roots. A pole that was canceled doesn't count. That a stable ratio passes is only tested.
+- **Stability.** If `is_stable()` is true, there's no pole on or right of the imaginary axis, even an irrational one such as i√2. If `is_stable_sampled()` is true, there's none on or outside the unit circle, however narrowly. The same goes for a polynomial's roots. A pole that was canceled doesn't count. The proofs cover the rounding inside the tests. That a stable ratio passes is only tested.
 - **A loop's modes.** `characteristic` is D + KN, or D - KN, for the parts that you gave. Its roots include every one that cancels between parts, but may miss one that had already canceled inside a part. A part with a hole on or right of the axis is always refused.
 - **A loop's verdict.** `:stable` means that `characteristic` has no root on or right of the axis, and that the loop isn't ill-posed. Each root of a hidden mode's factor is a root of both N and D. That any other verdict is deserved is only tested, and so is `stable_gains()`. For a proved answer, call `verdict` at the gain that you choose.
 
@@ -160,9 +175,9 @@ A bug in one of these would panic, and not give a wrong answer. The proofs rely 
 
 ## What's only tested
 - That canceling is complete, that fractions are in lowest terms, and that `holes()` has each hole once and no pole. So it's only tested that `==` is true of equal ratios, and that `sum()` has every one of the ratio's poles. What's canceled is proved to be a common factor, but not to be the greatest. The tests check canceling with Euclid's algorithm, and compare each operation with a model that works its formula out at rational, irrational and complex points.
-- That a stable ratio is called stable, by either test. The tests build polynomials from known roots, including irrational ones, ones on the imaginary axis or within 10^-45 of it, and ones on the unit circle or within 10^-100 of it.
+- That a stable ratio is called stable, by either test. The tests build polynomials from known roots, including irrational ones, ones on the imaginary axis or within 10^-45 of it, and ones on the unit circle or within 10^-100 of it. They also compare the two tests with each other on delay lines.
 - That a loop gets the right refusal, and the first verdict that fits. The tests compare the verdicts with a plain model of their definitions.
 - That a gain lies in the ranges exactly when its verdict is stable, that the ends are exact, and that their bounds and digits are true. The method rests on Orlando's formula and Descartes's rule of signs (algebra/critical_gains.stet and algebra/real_roots.stet). The tests compare the ranges with the verdicts of generated loops, at each end or within 10^-70 on both sides of it, and try ends that are 10^-100 apart.
 - That the partial fractions' terms are as simple as promised, and are in order.
-- That calls end and don't panic. test/speed.stet puts a time limit on long chains of steps, long sums, poles of high order, loops of order 20 and filters of order 40.
+- That calls end and don't panic. The scripts in test/ put a time limit on long chains of steps, long sums, poles of high order, loops of order 20, filters of order 40, long filters and piled-up holes.
 - `has_holes()`, parsing and printing.

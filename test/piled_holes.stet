@@ -4,7 +4,7 @@ import random
 import ./filters { drawn }
 import ./stopwatch { Stopwatch }
 
-// The ticket gives the holes of a lattice of 40 stages this long.
+// The holes of a lattice of 40 stages are the slowest job, and get longer than the others.
 const lattice_limit = 60s
 
 // Returns (101 + 18i)/1000, for i from 1 to `count`.
