@@ -34,6 +34,7 @@ test "an irrational end has bounds of any positive width" {
   expect root.bounds(fraction(1, 1_000)) == (fraction(1_414, 1_000), fraction(1_415, 1_000))
   expect root.bounds(fraction(50)) == (fraction(0), fraction(50))
   expect root.bounds(fraction(each(0, -1))) fails WidthNotPositive {}
+  expect "{WidthNotPositive {}}" == "an irrational number's bounds need a positive width"
 
   width = Fraction.parse("1/3{"0".repeat(2_000)}")
   (below, above) = root.bounds(width)

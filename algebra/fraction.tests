@@ -47,3 +47,10 @@ test "arithmetic follows the school rules" (top: i8, bottom: u8, other_top: i8, 
   expect left.sign() == a.sign() and left.is_zero() == (a == 0)
   expect left.to_float() == F64(a) / F64(b)
 }
+
+test "a fraction has a float unless it's too large, however long its two parts are" {
+  (one, huge) = (Fraction.from_int(1), Fraction.parse("1{"0".repeat(400)}"))
+  expect huge.to_float() is none
+  expect one.div(huge).to_float() == 0.0
+  expect huge.add(one).div(huge.add(huge)).to_float() == 0.5
+}

@@ -15,6 +15,12 @@ test "the two sides of a pole agree only if its order is even" {
   expect ratio([-1], [1, 0, 0]).limit_at(fraction(0)) == :minus_infinity
 }
 
+test "a pole at 0 that cancels in part has the order that's left" {
+  sample = Ratio(product([([1, 0], 3), ([1, -1], 1)]), product([([1, 0], 7), ([1, 2], 1)]))
+  expect not sample.has_holes() and sample.evaluate(fraction(0)) == :pole(4)
+  expect sample.limit_at(fraction(0)) == :minus_infinity
+}
+
 test "far away, the highest powers decide" {
   expect "{ratio([3, 1], [-2, 5]).limit_at_plus_infinity()}" == "-3/2"
   expect "{ratio([1], [1, 0]).limit_at_minus_infinity()}" == "0"

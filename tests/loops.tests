@@ -19,6 +19,7 @@ test "a part may grow without bound, but the whole loop may not" {
   expect tuned.characteristic(fraction(1)) == Polynomial.from_ints([1, 19, 10, 50])
   expect tuned.verdict(fraction(1)) == :stable
   expect Loop([pid]) fails :improper
+  expect Loop([Ratio.variable()]) fails :improper
 }
 
 test "an unstable root that cancels between parts is a hidden mode" {
@@ -77,6 +78,9 @@ test "verdicts and refusals print" {
     == "ill-posed, stable, unstable"
   expect "{polyratio.LoopError.unstable_hole(1)}"
     == "the part at index 1 has a hole on or right of the imaginary axis"
+  expect "{polyratio.LoopError.no_parts}" == "a loop needs at least one part"
+  expect "{polyratio.LoopError.improper}"
+    == "the loop's numerator has a higher degree than its denominator"
 }
 
 // Euclid's algorithm, scaled to lead with 1.

@@ -17,6 +17,23 @@ test "poles of the same order stay together" {
   expect split([-1, 3], [1, 0, -1]) == "-(x - 3)/(x^2 - 1)"
 }
 
+test "a pole at 0 stays with another of the same order" {
+  original = ratio([1, 0, 0, 1], [1, -2, 1, 0, 0])
+  parts = original.partial_fractions()
+  expect "{parts}" == "(x + 1)/(x^2 - x)^2 + (x + 1)/(x^2 - x)"
+  expect parts.sum() == original
+}
+
+test "a pole at 0 is split from a polynomial, another pole and a hole" {
+  original = Ratio(
+    product([([1, 0, 0, 0, 1], 1), ([1, -5], 1)]),
+    product([([1, 0], 2), ([2, -3], 1), ([1, -5], 1)]),
+  )
+  parts = original.partial_fractions()
+  expect "{parts}" == "(1/2)x + 3/4 + 97/(36(2x - 3)) - 1/(3x^2) - 2/(9x), where x - 5 != 0"
+  expect parts.sum() == original
+}
+
 test "a term that would be zero is left out" {
   expect split([1, 0, 1], [3, 0, 0, 0]) == "1/(3x^3) + 1/(3x)"
 }

@@ -1,4 +1,4 @@
-import polyratio { Fraction, Polynomial, Ratio }
+import polyratio { Fraction, Loop, Polynomial, Ratio }
 import ./samples { fraction, product, ratio }
 
 fn passes(coefficients: [Int]) -> Bool { Polynomial.from_ints(coefficients).is_stable_sampled() }
@@ -47,6 +47,13 @@ test "a canceled pole doesn't count, but can be found among the holes" {
   expect average.is_stable_sampled() and not average.holes().is_stable_sampled()
 }
 
+test "a hole at 0 is inside the circle, but on the axis" {
+  canceled = ratio([1, 0], [2, 1, 0])
+  expect canceled.is_stable_sampled() and canceled.is_stable()
+  expect canceled.holes() == Polynomial.from_ints([1, 0])
+  expect canceled.holes().is_stable_sampled() and not canceled.holes().is_stable()
+}
+
 test "constants have no roots, and zero has them all" {
   expect passes([7]) and passes([-7]) and not passes([0])
 }
@@ -56,6 +63,17 @@ test "feedback is stable right up to its critical gain, and not at it" {
   for (gain, expected) in [("0.9", true), ("1", false), ("1.1", false)] {
     expect plant.feedback(Ratio.constant(Fraction.parse(gain))).is_stable_sampled() == expected
   }
+}
+
+test "a loop's characteristic polynomial shows a mode that closing the loop hides" {
+  (controller, plant) = (ratio([1, -2], [2, 0]), ratio([1], [1, -2]))
+  closed = controller.mul(plant).feedback(ratio([1]))
+  expect closed.text_in("z") == "1/(2z + 1), where z^2 - 2z != 0" and closed.is_stable_sampled()
+
+  hiding = Loop([controller, plant]).characteristic(fraction(1))
+  expect hiding.text_in("z") == "2z^2 - 3z - 2" and not hiding.is_stable_sampled()
+  sound = Loop([ratio([3], [2, -4])]).characteristic(fraction(1))
+  expect sound.text_in("z") == "2z - 1" and sound.is_stable_sampled()
 }
 
 test "one pole in forty decides" {
