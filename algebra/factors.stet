@@ -163,10 +163,9 @@ pub fn split_root(polynomial: IntPolynomial, root: Fraction) -> RootSplit {
   prove every x: Int { linear.at(x) == root.value().bottom * x - root.value().top }
 
   // Copies of the root 0 can be counted at once, and a filter may have thousands.
-  if root.is_zero() and polynomial.lowest_power() > 0 {
+  if linear.is_variable() {
     multiplicity = polynomial.lowest_power()
-    rest =
-      polynomial.checked_div(linear.pow(multiplicity)) else panic("a factor leaves no remainder")
+    rest = polynomial.shifted_down(multiplicity)
   }
 
   while rest.checked_div(linear) is some(quotient) {

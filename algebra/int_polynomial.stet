@@ -22,6 +22,10 @@ pub spec fn IntPolynomial.term(self, power: Int) -> Int { term(@coefficients, po
 // The coefficient of the highest power.
 pub spec fn IntPolynomial.top_term(self) -> Int { @term(@coefficients.size - 1) }
 
+pub spec fn IntPolynomial.has_no_term_below(self, power: Int) -> Bool {
+  every lower in 0..power { @term(lower) == 0 }
+}
+
 // Claims compare values at every Int. That's more points than any polynomial has terms, so two
 // polynomials that agree there are the same.
 pub spec fn IntPolynomial.at(self, x: Int) -> Int { value_at(@coefficients, x) }
@@ -85,16 +89,18 @@ pub fn IntPolynomial.one() -> IntPolynomial {
   IntPolynomial.constant(Integer.from_int(1))
 }
 
-// Returns x.
-pub fn IntPolynomial.variable() -> IntPolynomial {
-  claim every x: Int { result.at(x) == x }
-
-  IntPolynomial.new([Integer.from_int(0), Integer.from_int(1)])
-}
-
 pub fn IntPolynomial.is_zero(self) -> Bool { @coefficients.is_empty() }
 
 pub fn IntPolynomial.is_constant(self) -> Bool { @coefficients.size <= 1 }
+
+// Returns true if this is x, whose powers are only shifts.
+pub fn IntPolynomial.is_variable(self) -> Bool {
+  claim if result {
+    every x: Int { @at(x) == x }
+  }
+
+  @degree() == 1 and @coefficients[0].is_zero() and is_one(@coefficients[1])
+}
 
 // The zero polynomial's degree is -1.
 pub fn IntPolynomial.degree(self) -> Int { @coefficients.size - 1 }
@@ -113,6 +119,7 @@ pub fn IntPolynomial.leading(self) -> Integer {
 // Returns how many times 0 is a root, which in a filter is the length of its delay.
 pub fn IntPolynomial.lowest_power(self) -> Size {
   require not @is_zero()
+  claim @has_no_term_below(result)
 
   @coefficients.find_where(each => not each.is_zero()) else panic("the last coefficient isn't zero")
 }
@@ -277,17 +284,37 @@ pub fn IntPolynomial.pow(self, exponent: Size) -> IntPolynomial {
   total
 }
 
-// Returns the terms from x^count up, divided by x^count.
+// Multiplies by x^count.
+pub fn IntPolynomial.shifted_up(self, count: Size) -> IntPolynomial {
+  claim every x: Int { result.at(x) == @at(x) * x.power(count) } by {
+    shifted_values(result, self, count, x)
+  }
+
+  if @is_zero() { return self }
+  IntPolynomial { coefficients: zeros(count) + @coefficients }
+}
+
+// Divides by x^count, and drops any lower terms.
 pub fn IntPolynomial.shifted_down(self, count: Size) -> IntPolynomial {
   claim every x: Int {
     result.at(x) == formal.from_terms(@coefficients, count).at(x)
   } by {
-    shifted_values(self, result, count, 0, x)
+    shifted_terms(self, result, count, 0, x)
     formal_values(result, x)
   }
 
-  if count >= @coefficients.size { return IntPolynomial.zero() }
-  IntPolynomial { coefficients: copy @coefficients[count..] }
+  claim every x: Int {
+    if @has_no_term_below(count) { result.at(x) * x.power(count) == @at(x) }
+  } by {
+    shifted_values(self, result, count, x)
+  }
+
+  IntPolynomial { coefficients: copy @shifted_down_view(count) }
+}
+
+// Returns the coefficients of `shifted_down(count)`, without copying them.
+pub fn IntPolynomial.shifted_down_view(self, count: Size) -> [Integer] {
+  @coefficients[min(count, @coefficients.size)..]
 }
 
 pub fn IntPolynomial.derivative(self) -> IntPolynomial {

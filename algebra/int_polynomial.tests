@@ -44,3 +44,10 @@ test "division undoes multiplication" (left: [Int], right: [Int]) {
   division = a.div_rem(b)
   expect division.quotient.mul(b).add(division.remainder) == a
 }
+
+test "a shift multiplies or divides by a power of x" (coefficients: [Int]) {
+  (a, count) = (whole(coefficients), each(0, 1, 4))
+  power = whole([1, 0]).pow(count)
+  expect a.shifted_up(count) == a.mul(power)
+  expect a.shifted_down(count) == a.div_rem(power).quotient
+}

@@ -259,7 +259,7 @@ proof fn highest_term_is_top(a: IntPolynomial, power: Int) {
   claim a.top_term() == a.term(power)
 }
 
-proof fn shifted_values(a: IntPolynomial, shifted: IntPolynomial, count: Int, from: Int, x: Int) {
+proof fn shifted_terms(a: IntPolynomial, shifted: IntPolynomial, count: Int, from: Int, x: Int) {
   decreases shifted.coefficients.size - from
   require count >= 0, from >= 0, shifted.coefficients.size == max(0, a.coefficients.size - count)
   require every power in 0..shifted.coefficients.size {
@@ -269,5 +269,22 @@ proof fn shifted_values(a: IntPolynomial, shifted: IntPolynomial, count: Int, fr
   claim formal.from_terms(shifted.coefficients, from).at(x)
     == formal.from_terms(a.coefficients, count + from).at(x)
 
-  if from < shifted.coefficients.size { shifted_values(a, shifted, count, from + 1, x) }
+  if from < shifted.coefficients.size { shifted_terms(a, shifted, count, from + 1, x) }
+}
+
+proof fn shifted_values(a: IntPolynomial, shifted: IntPolynomial, count: Int, x: Int) {
+  require count >= 0, a.has_no_term_below(count)
+  require shifted.coefficients.size == max(0, a.coefficients.size - count)
+  require every power in 0..shifted.coefficients.size {
+    shifted.term(power) == a.term(count + power)
+  }
+
+  claim a.at(x) == shifted.at(x) * x.power(count)
+
+  if not a.is_zero() {
+    shifted_terms(a, shifted, count, 0, x)
+    formal_values(shifted, x)
+    formal.from_terms_values(a.coefficients, x, count)
+    sums.zeros_add_nothing(a.coefficients, x, 0, count)
+  }
 }

@@ -62,8 +62,8 @@ pub fn residue(n: Integer, prime: Int) -> Int {
 pub fn polynomial_gcd(a: IntPolynomial, b: IntPolynomial, leading: Int, prime: Int) -> List<Int> {
   // The powers of x are set aside, since Euclid's algorithm would take a pass for each of them.
   (a_power, b_power) = (a.lowest_power(), b.lowest_power())
-  var previous = residues(a.coefficients[a_power..], prime)
-  var current = residues(b.coefficients[b_power..], prime)
+  var previous = residues(a.shifted_down_view(a_power), prime)
+  var current = residues(b.shifted_down_view(b_power), prime)
   while not current.is_empty() {
     keep_remainder(edit previous, current, prime)
     swap(edit previous, edit current)

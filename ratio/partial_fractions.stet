@@ -71,7 +71,7 @@ pub fn Ratio.partial_fractions(self) -> PartialFractions {
       int_polynomial.product_roots(remaining, cofactor, all_copies, z)
     }
 
-    split = if repeated.factor == IntPolynomial.variable() {
+    split = if repeated.factor.is_variable() {
       split_at_zero(rest, repeated, cofactor)
     } else {
       split_over(rest, repeated, cofactor)
@@ -214,8 +214,7 @@ fn take_lowest(
   lowest = cofactor.coefficient(0)
   low = whole_of(carry).add_multiple(IntPolynomial.constant(tap), divisor_of(carry))
   (top, bottom) = (low.coefficient(0), divisor_of(carry).mul(lowest))
-  left = low.scale(lowest).add_multiple(cofactor, top.neg()).checked_div(IntPolynomial.variable())
-    else panic("a factor leaves no remainder")
+  left = low.scale(lowest).add_multiple(cofactor, top.neg()).shifted_down(1)
 
   prove every x: Int {
     left.at(x) * x
@@ -441,9 +440,7 @@ fn gather(terms: [Term]) -> Gathered {
 fn times_power(value: IntPolynomial, factor: IntPolynomial, exponent: Size) -> IntPolynomial {
   claim every x: Int { result.at(x) == value.at(x) * factor.at(x).power(exponent) }
 
-  if factor == IntPolynomial.variable() {
-    return IntPolynomial.zero().add_multiple(value, Integer.from_int(1), exponent)
-  }
+  if factor.is_variable() { return value.shifted_up(exponent) }
 
   var product = value
   for done in 0..exponent {
