@@ -21,10 +21,11 @@ import ./algebra/factors { Repeated, RootSplit, add_roots, common_factor, join_r
 import ./algebra/formal { Formal }
 import ./algebra/fraction { lowest_terms }
 import ./algebra/int_polynomial { IntPolynomial }
-import ./algebra/integers { gcd, is_one }
+import ./algebra/integers { exact_quotient, gcd, is_one }
 import ./algebra/point { Point, point_at }
 import ./algebra/polynomial {
-  divide, divisor_of, from_whole, over_powers_of, whole_of, written_int_value,
+  divide, divide_by_factor, divisor_of, from_whole, inverse_modulo, over_powers_of, whole_of,
+  written_int_value,
 }
 import ./algebra/rational { sign_of, whole_number }
 import ./algebra/real_roots { real_roots }

@@ -317,6 +317,35 @@ pub fn divide(dividend: Polynomial, by: Polynomial) -> (Polynomial, Polynomial) 
   (quotient, remainder)
 }
 
+// Divides by a polynomial that the caller knows to be a factor.
+pub fn divide_by_factor(dividend: Polynomial, factor: Polynomial) -> Polynomial {
+  claim every x: Int { result.at(x).times(factor.at(x)).equals(dividend.at(x)) }
+
+  (quotient, remainder) = divide(dividend, factor)
+  if not remainder.is_zero() { panic("a factor leaves no remainder") }
+  quotient
+}
+
+// Returns the polynomial whose product with `value` is 1 more than a multiple of `modulus`, by
+// Euclid's extended algorithm. The two must have no common factor.
+pub fn inverse_modulo(value: Polynomial, modulus: Polynomial) -> Polynomial {
+  // Each remainder is `value` times its multiplier, give or take a multiple of `modulus`.
+  var previous = modulus, previous_multiplier = Polynomial.from_ints([])
+  var current = divide(value, modulus).1, multiplier = Polynomial.from_ints([1])
+  loop {
+    // Remainders that lead with 1 have far shorter coefficients.
+    leading = Polynomial.new([current.coefficient(current.degree())])
+    current = divide_by_factor(current, leading)
+    multiplier = divide_by_factor(multiplier, leading)
+    if current.degree() == 0 { return multiplier }
+
+    (quotient, remainder) = divide(previous, current)
+    next_multiplier = previous_multiplier.sub(quotient.mul(multiplier))
+    previous = replace(edit current, remainder)
+    previous_multiplier = replace(edit multiplier, next_multiplier)
+  }
+}
+
 // Writes the polynomial in a variable of your choice, as in "s^2 - (1/2)s + 3".
 pub fn Polynomial.text_in(self, variable: Str) -> Text {
   if @is_zero() { return "0" }

@@ -56,6 +56,13 @@ test "division leaves a remainder of lower degree" (left: [Coefficient], right: 
   expect quotient.mul(b).add(remainder) == a and remainder.degree() < b.degree()
 }
 
+test "a polynomial times its inverse leaves a remainder of 1" (given: [Coefficient]) {
+  // x^3 - 2 has no factor to share with anything but its own multiples.
+  (value, modulus) = (build(given), Polynomial.from_ints([1, 0, 0, -2]))
+  if divide(value, modulus).1.is_zero() { return }
+  expect divide(value.mul(inverse_modulo(value, modulus)), modulus).1 == Polynomial.from_ints([1])
+}
+
 test "a divisor whose primes are known cancels just as far" (top: [i8; 2], powers: [u8; 4]) {
   (two, three) = (Integer.from_int(2), Integer.from_int(3))
   whole = IntPolynomial.new(top[..].map(n => Integer.from_int(n)))

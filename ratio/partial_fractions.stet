@@ -88,7 +88,7 @@ pub fn Ratio.partial_fractions(self) -> PartialFractions {
     remaining = cofactor
   }
 
-  quotient = exact_quotient(rest, from_whole(copy remaining))
+  quotient = divide_by_factor(rest, from_whole(copy remaining))
   prove every x: Int {
     terms_at(terms, x).plus(quotient.at(x)).follows(@filled_at(x))
   } by {
@@ -277,35 +277,7 @@ fn without_term(
     rational.plus_keeps_equality(rest.at(x), rest.at(x), product.at(x).negated(), exact.negated())
   }
 
-  exact_quotient(difference, from_whole(factor))
-}
-
-fn exact_quotient(dividend: Polynomial, factor: Polynomial) -> Polynomial {
-  claim every x: Int { result.at(x).times(factor.at(x)).equals(dividend.at(x)) }
-
-  (quotient, remainder) = divide(dividend, factor)
-  if not remainder.is_zero() { panic("a factor leaves no remainder") }
-  quotient
-}
-
-// Returns the polynomial whose product with `value` is 1 more than a multiple of `modulus`, by
-// Euclid's extended algorithm. The two must have no common factor.
-fn inverse_modulo(value: Polynomial, modulus: Polynomial) -> Polynomial {
-  // Each remainder is `value` times its multiplier, give or take a multiple of `modulus`.
-  var previous = modulus, previous_multiplier = Polynomial.from_ints([])
-  var current = divide(value, modulus).1, multiplier = Polynomial.from_ints([1])
-  loop {
-    // Remainders that lead with 1 have far shorter coefficients.
-    leading = Polynomial.new([current.coefficient(current.degree())])
-    current = exact_quotient(current, leading)
-    multiplier = exact_quotient(multiplier, leading)
-    if current.degree() == 0 { return multiplier }
-
-    (quotient, remainder) = divide(previous, current)
-    next_multiplier = previous_multiplier.sub(quotient.mul(multiplier))
-    previous = replace(edit current, remainder)
-    previous_multiplier = replace(edit multiplier, next_multiplier)
-  }
+  divide_by_factor(difference, from_whole(factor))
 }
 
 pub fn Term.to_ratio(self) -> Ratio {
@@ -403,7 +375,7 @@ fn gather(terms: [Term]) -> Gathered {
   (high, low) = (gather(terms[..middle]), gather(terms[middle..]))
   common = gcd(high.divisor, low.divisor)
   (high_scale, low_scale) =
-    (integers.exact_quotient(low.divisor, common), integers.exact_quotient(high.divisor, common))
+    (exact_quotient(low.divisor, common), exact_quotient(high.divisor, common))
   raised = times_power(low.top, whole_of(first.factor), first.power - terms[middle].power)
   both = Gathered {
     top: high.top.scale(high_scale).add_multiple(raised, low_scale),
