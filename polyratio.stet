@@ -5,6 +5,8 @@
 
 pub module
 
+part ratio/adding_back
+part ratio/adding_back_proof
 part ratio/combining
 part ratio/combining_proof
 part ratio/limits

@@ -284,6 +284,23 @@ pub fn IntPolynomial.pow(self, exponent: Size) -> IntPolynomial {
   total
 }
 
+// Multiplies by `factor^exponent`. A power of x is only a shift. Any other has long coefficients,
+// so it's cheaper to multiply by one copy of the factor at a time.
+pub fn IntPolynomial.times_power(self, factor: IntPolynomial, exponent: Size) -> IntPolynomial {
+  claim every x: Int { result.at(x) == @at(x) * factor.at(x).power(exponent) }
+
+  if factor.is_variable() { return @shifted_up(exponent) }
+
+  var product = self
+  for done in 0..exponent {
+    invariant every x: Int { product.at(x) == @at(x) * factor.at(x).power(done) }
+
+    product = factor.mul(product)
+  }
+
+  product
+}
+
 // Multiplies by x^count.
 pub fn IntPolynomial.shifted_up(self, count: Size) -> IntPolynomial {
   claim every x: Int { result.at(x) == @at(x) * x.power(count) } by {
