@@ -19,6 +19,7 @@ part ratio/text
 import big { Integer }
 import ./algebra/critical_gains { critical_gains }
 import ./algebra/ends { end_at }
+import ./algebra/expansion { Expansion, Quotient, digits_at, expand }
 import ./algebra/factors { Repeated, RootSplit, add_roots, common_factor, join_roots }
 import ./algebra/formal { Formal }
 import ./algebra/fraction { lowest_terms }
@@ -26,8 +27,7 @@ import ./algebra/int_polynomial { IntPolynomial }
 import ./algebra/integers { exact_quotient, gcd, is_one }
 import ./algebra/point { Point, point_at }
 import ./algebra/polynomial {
-  divide, divide_by_factor, divisor_of, from_whole, inverse_modulo, over_powers_of, whole_of,
-  written_int_value,
+  divide_by_factor, divisor_of, from_whole, whole_of, written_int_value,
 }
 import ./algebra/rational { sign_of, whole_number }
 import ./algebra/real_roots { real_roots }

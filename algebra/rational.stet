@@ -126,3 +126,15 @@ pub proof fn common_factor_cancels(a: Rational, short: Rational, long: Rational,
   require if long.is_defined() { long.top == short.top * factor }
   claim a.matches(long)
 }
+
+pub proof fn over_one_denominator(
+  total: Rational,
+  a: Rational,
+  a_scale: Int,
+  b: Rational,
+  b_scale: Int,
+) {
+  require a_scale != 0, total.bottom == a.bottom * a_scale, total.bottom == b.bottom * b_scale
+  require total.top == a.top * a_scale + b.top * b_scale
+  claim total.matches(a.plus(b))
+}

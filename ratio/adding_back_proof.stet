@@ -61,25 +61,13 @@ proof fn halves_are_gathered(
   claim both.at(first, x).matches(high.at(first, x).plus(low.at(middle, x)))
 
   power_of_sum(factor, middle.power, gap)
-  over_one_denominator(
+  rational.over_one_denominator(
     both.at(first, x),
     high.at(first, x),
     high_scale,
     low.at(middle, x),
     low_scale * factor.power(gap),
   )
-}
-
-proof fn over_one_denominator(
-  total: Rational,
-  a: Rational,
-  a_scale: Int,
-  b: Rational,
-  b_scale: Int,
-) {
-  require a_scale != 0, total.bottom == a.bottom * a_scale, total.bottom == b.bottom * b_scale
-  require total.top == a.top * a_scale + b.top * b_scale
-  claim total.matches(a.plus(b))
 }
 
 proof fn sums_match(total: Rational, a: Rational, same_a: Rational, b: Rational, same_b: Rational) {

@@ -71,12 +71,7 @@ pub fn Ratio.partial_fractions(self) -> PartialFractions {
       int_polynomial.product_roots(remaining, cofactor, all_copies, z)
     }
 
-    split = if repeated.factor.is_variable() {
-      split_at_zero(rest, repeated, cofactor)
-    } else {
-      split_over(rest, repeated, cofactor)
-    }
-
+    split = split_over(rest, repeated, cofactor)
     prove every x: Int {
       adds_back(@filled_at(x), split.terms + terms, split.rest.at(x), cofactor.at(x), x)
     } by {
@@ -109,173 +104,49 @@ pub fn Ratio.partial_fractions(self) -> PartialFractions {
 // The terms over one factor, and the numerator that's left over the other factors.
 type Split { terms: List<Term>, rest: Polynomial }
 
+// Splits `original / (cofactor * factor^multiplicity)`. If `original / cofactor` is written in
+// powers of the factor, then its digits are the terms' numerators.
 fn split_over(original: Polynomial, repeated: Repeated, cofactor: IntPolynomial) -> Split {
-  spec goal = Unsplit { numerator: original, repeated, cofactor }
+  claim result.terms.size <= repeated.multiplicity
+  claim every term in result.terms { whole_of(term.factor) == repeated.factor }
+  claim every x: Int { result.splits(original, repeated, cofactor, x) }
 
-  claim result.splits(goal)
+  Expansion { digits, rest } = expand(original, cofactor, repeated.factor, repeated.multiplicity)
+  spec found = digits
+  split = Split { terms: terms_over(repeated, digits), rest }
+  prove every x: Int { split.splits(original, repeated, cofactor, x) } by {
+    expansion_splits(split, found, original, repeated, cofactor, x)
+  }
 
-  factor = from_whole(repeated.factor)
-  inverse = inverse_modulo(from_whole(cofactor), factor)
-  var terms = List<Term>(), rest = original
-  for lower_power in reverse 0..repeated.multiplicity {
+  split
+}
+
+// The lowest digit goes over the highest power.
+fn terms_over(repeated: Repeated, take digits: List<Polynomial>) -> List<Term> {
+  proved require digits.size == repeated.multiplicity
+  claim result.size <= repeated.multiplicity
+  claim every term in result { whole_of(term.factor) == repeated.factor }
+  claim every x: Int { are_terms_of(result, old digits, repeated, x) }
+
+  var terms = List<Term>()
+  for at, numerator in take digits {
     invariant every term in terms { whole_of(term.factor) == repeated.factor }
-    invariant every x: Int { goal.is_sum(terms, rest.at(x), lower_power, x) }
+    invariant every x: Int { are_terms_of(terms, (old digits)[..at], repeated, x) }
 
-    // Taking this term away leaves a multiple of the factor on top, which then cancels.
-    numerator = divide(divide(rest, factor).1.mul(inverse), factor).1
-    next_rest = without_term(rest, numerator, cofactor, repeated.factor)
-    term = Term { numerator, factor, power: lower_power + 1 }
-    prove every x: Int {
-      goal.is_sum(with_term(terms, term), next_rest.at(x), lower_power, x)
-    } by {
-      step_adds_back(goal, terms, term, rest.at(x), next_rest.at(x), x)
+    term = Term {
+      numerator,
+      factor: from_whole(repeated.factor),
+      power: repeated.multiplicity - at,
     }
 
-    rest = next_rest
+    prove every x: Int {
+      are_terms_of(with_term(terms, term), (old digits)[..at + 1], repeated, x)
+    } by {
+      digit_becomes_term(terms, term, old digits, at, repeated, x)
+    }
+
     if not term.numerator.is_zero() { terms.push(term) }
   }
 
-  Split { terms, rest }
-}
-
-// The same, where the factor is x, as in a filter with thousands of taps. Each term then depends
-// only on the lowest coefficient that's left, so the higher ones needn't be touched until their
-// turn.
-fn split_at_zero(original: Polynomial, repeated: Repeated, cofactor: IntPolynomial) -> Split {
-  spec goal = Unsplit { numerator: original, repeated, cofactor }
-
-  proved require every x: Int { repeated.factor.at(x) == x }
-  claim result.splits(goal)
-
-  // What's still to be split is `carry` plus the taps that haven't been reached, over `divisor`.
-  (taps, divisor, count) = (whole_of(original), divisor_of(original), repeated.multiplicity)
-  var terms = List<Term>(), carry = Polynomial.from_ints([])
-  prove every x: Int { goal.is_sum(terms, goal.rest_at(carry, 0, x), count, x) } by {
-    int_polynomial.formal_values(taps, x)
-    rest_is_replaced(goal, terms, original.at(x), goal.rest_at(carry, 0, x), count, x)
-  }
-
-  for at in 0..count {
-    invariant every term in terms { whole_of(term.factor) == repeated.factor }
-    invariant every x: Int {
-      goal.is_sum(terms, goal.rest_at(carry, at, x), count - at, x)
-    }
-
-    (numerator, next) = take_lowest(carry, taps.coefficient(at), divisor, cofactor)
-    term = Term { numerator, factor: from_whole(repeated.factor), power: count - at }
-    prove every x: Int {
-      goal.is_sum(with_term(terms, term), goal.rest_at(next, at + 1, x), term.power - 1, x)
-    } by {
-      tap_is_reached(goal, carry, next, term.numerator.at(x), at, x)
-      step_adds_back(
-        goal,
-        terms,
-        term,
-        goal.rest_at(carry, at, x),
-        goal.rest_at(next, at + 1, x),
-        x,
-      )
-    }
-
-    carry = next
-    if not term.numerator.is_zero() { terms.push(term) }
-  }
-
-  whole = whole_of(carry).add_multiple(taps.shifted_down(count), divisor_of(carry))
-  rest = polynomial.over(whole, divisor_of(carry).mul(divisor))
-  prove every x: Int { goal.is_sum(terms, rest.at(x), 0, x) } by {
-    rest_is_replaced(goal, terms, goal.rest_at(carry, count, x), rest.at(x), 0, x)
-  }
-
-  Split { terms, rest }
-}
-
-// Takes the multiple of the cofactor from `carry + tap` that leaves a multiple of x. Returns that
-// multiple over `divisor`, which is a term's numerator, and what's left over x, the next carry.
-fn take_lowest(
-  carry: Polynomial,
-  tap: Integer,
-  divisor: Integer,
-  cofactor: IntPolynomial,
-) -> (Polynomial, Polynomial) {
-  proved require divisor.value() > 0
-  claim every x: Int {
-    is_taken(
-      carry.at(x),
-      tap.value(),
-      divisor.value(),
-      cofactor.at(x),
-      result.0.at(x),
-      result.1.at(x),
-      x,
-    )
-  }
-
-  lowest = cofactor.coefficient(0)
-  low = whole_of(carry).add_multiple(IntPolynomial.constant(tap), divisor_of(carry))
-  (top, bottom) = (low.coefficient(0), divisor_of(carry).mul(lowest))
-  left = low.scale(lowest).add_multiple(cofactor, top.neg()).shifted_down(1)
-
-  prove every x: Int {
-    left.at(x) * x
-      == lowest.value() * (carry.at(x).top + carry.at(x).bottom * tap.value())
-        - top.value() * cofactor.at(x)
-  } by {
-    prove low.at(x) == carry.at(x).top + carry.at(x).bottom * tap.value()
-  }
-
-  // Each carry's divisor is longer than the last, but they all have only the primes of `lowest`.
-  numerator = over_powers_of(lowest.mul(divisor), IntPolynomial.constant(top), bottom.mul(divisor))
-  next_carry = over_powers_of(lowest, left, bottom)
-  prove every x: Int {
-    is_taken(
-      carry.at(x),
-      tap.value(),
-      divisor.value(),
-      cofactor.at(x),
-      numerator.at(x),
-      next_carry.at(x),
-      x,
-    )
-  } by {
-    lowest_is_taken(
-      carry.at(x),
-      tap.value(),
-      divisor.value(),
-      cofactor.at(x),
-      numerator.at(x),
-      next_carry.at(x),
-      x,
-      lowest.value(),
-      low.term(0),
-      left.at(x),
-    )
-  }
-
-  (numerator, next_carry)
-}
-
-// Returns `(rest - numerator * cofactor) / factor`.
-fn without_term(
-  rest: Polynomial,
-  numerator: Polynomial,
-  cofactor: IntPolynomial,
-  factor: IntPolynomial,
-) -> Polynomial {
-  claim every x: Int {
-    result.at(x)
-      .times(whole_number(factor.at(x)))
-      .equals(rest.at(x).minus(numerator.at(x).times(whole_number(cofactor.at(x)))))
-  }
-
-  product = numerator.mul(from_whole(cofactor))
-  difference = rest.sub(product)
-  prove every x: Int {
-    difference.at(x).equals(rest.at(x).minus(numerator.at(x).times(whole_number(cofactor.at(x)))))
-  } by {
-    exact = numerator.at(x).times(whole_number(cofactor.at(x)))
-    rational.plus_keeps_equality(rest.at(x), rest.at(x), product.at(x).negated(), exact.negated())
-  }
-
-  divide_by_factor(difference, from_whole(factor))
+  terms
 }
