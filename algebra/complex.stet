@@ -31,8 +31,3 @@ pub spec fn Complex.norm(self) -> Int { @dot(self) }
 pub proof fn norm_of_a_sum(a: Complex, b: Complex) {
   claim a.plus(b).norm() <= 2 * a.norm() + 2 * b.norm()
 }
-
-pub proof fn scale_both(a: Int, b: Int, factor: Int) {
-  require a <= b, factor >= 0
-  claim factor * a <= factor * b
-}

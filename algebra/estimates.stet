@@ -7,10 +7,9 @@
 part estimates_proof
 
 import big { Integer }
-import ./complex { scale_both }
 import ./formal { Whole }
 import ./int_polynomial { IntPolynomial }
-import ./integers { exact_quotient, floor }
+import ./integers { exact_quotient, floor, scale_both }
 
 // The precision to try first, which is enough for most short polynomials.
 const first_bits = 256

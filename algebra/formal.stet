@@ -94,6 +94,7 @@ pub spec fn Formal.composed(self, top: Formal, bottom: Formal) -> Formal {
   rest.composed(top, bottom).times(top).plus(bottom.raised(@size()).scaled(lowest))
 }
 
+// Many proofs need the next three, and get them through `about` without naming them.
 pub proof fn plus_values(a: Formal, b: Formal, x: Int) {
   about a.plus(b).at(x)
   claim a.plus(b).at(x) == a.at(x) + b.at(x)

@@ -1,4 +1,4 @@
-// Small helpers for big integers.
+// Small helpers and facts for integers.
 import big { Integer }
 
 pub fn gcd(a: Integer, b: Integer) -> Integer {
@@ -29,4 +29,9 @@ pub fn floor(dividend: Integer, divisor: Integer) -> Integer {
   }
 
   (dividend.div_rem_floor(divisor) else panic("the divisor is positive")).quotient
+}
+
+pub proof fn scale_both(a: Int, b: Int, factor: Int) {
+  require a <= b, factor >= 0
+  claim factor * a <= factor * b
 }

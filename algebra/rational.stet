@@ -66,14 +66,6 @@ pub proof fn equal_signs(a: Rational, b: Rational) {
   claim a.sign() == b.sign()
 }
 
-pub proof fn follows_is_transitive(a: Rational, b: Rational, c: Rational) {
-  about a.follows(b), b.follows(c)
-
-  require a.follows(b), b.follows(c)
-
-  claim a.follows(c)
-}
-
 pub proof fn plus_keeps_equality(a: Rational, same_a: Rational, b: Rational, same_b: Rational) {
   require a.equals(same_a), b.equals(same_b)
   claim a.plus(b).equals(same_a.plus(same_b))
@@ -104,21 +96,6 @@ pub proof fn same_scale_cancels(top: Int, bottom: Int, scale: Int, a: Rational, 
   require Rational { top, bottom: scale }.equals(a),
     Rational { top: bottom, bottom: scale }.equals(b)
   claim Rational { top, bottom }.matches(a.over(b))
-}
-
-pub proof fn over_distributes(total: Rational, a: Rational, b: Rational, divisor: Int) {
-  spec by = whole_number(divisor)
-
-  require divisor != 0, total.equals(a.plus(b))
-
-  claim total.over(by).equals(a.over(by).plus(b.over(by)))
-
-  prove total.over(by).equals(a.plus(b).over(by))
-  prove a.plus(b).over(by).equals(a.over(by).plus(b.over(by)))
-}
-
-pub proof fn plus_is_associative(a: Rational, b: Rational, c: Rational) {
-  claim a.plus(b).plus(c) == a.plus(b.plus(c))
 }
 
 pub proof fn common_factor_cancels(a: Rational, short: Rational, long: Rational, factor: Int) {

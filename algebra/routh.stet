@@ -2,11 +2,12 @@
 part routh_proof
 
 import big { Integer }
-import ./complex { Complex, norm_of_a_sum, scale_both }
+import ./complex { Complex, norm_of_a_sum }
 import ./estimates { Attempt, Row, settle }
 import ./factors { common_factor }
 import ./formal { Whole }
 import ./int_polynomial { IntPolynomial }
+import ./integers { scale_both }
 
 // Returns true if every root has a negative real part.
 pub fn is_stable(polynomial: IntPolynomial) -> Bool {

@@ -1,11 +1,12 @@
 // Schur and Cohn's test for sampled filters.
 part unit_circle_proof
 
-import ./complex { Complex, norm_of_a_sum, scale_both }
+import ./complex { Complex, norm_of_a_sum }
 import ./estimates { Attempt, Row, settle }
 import ./factors { common_factor }
 import ./formal { Formal, Whole }
 import ./int_polynomial { IntPolynomial }
+import ./integers { scale_both }
 
 // Returns true if every root is inside the unit circle.
 pub fn is_stable(polynomial: IntPolynomial) -> Bool {

@@ -99,6 +99,12 @@ pub proof fn power_by_squaring(base: Int, exponent: Int) {
   power_of_sum(base, exponent / 2, exponent / 2)
 }
 
+pub proof fn powers_of_one(exponent: Int) {
+  claim Int(1).power(exponent) == 1
+
+  if exponent > 0 { powers_of_one(exponent - 1) }
+}
+
 pub proof fn power_is_zero(base: Int, exponent: Int) {
   claim (base.power(exponent) == 0) == (base == 0 and exponent > 0)
 

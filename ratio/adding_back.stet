@@ -2,7 +2,7 @@
 part of polyratio
 
 pub fn Term.to_ratio(self) -> Ratio {
-  claim every x: Int { result.at(x).matches(@at(x)) } by { powers_of_one(@power) }
+  claim every x: Int { result.at(x).matches(@at(x)) } by { sums.powers_of_one(@power) }
   claim every z: Point {
     result.is_defined_at(z) == not whole_of(@factor).is_zero_at(z)
   }
@@ -88,7 +88,7 @@ fn gather(terms: [Term]) -> Gathered {
 
   first = terms[0]
   if terms.size == 1 {
-    proof powers_of_one(first.power)
+    proof sums.powers_of_one(first.power)
     return Gathered { top: whole_of(first.numerator), divisor: divisor_of(first.numerator) }
   }
 

@@ -33,7 +33,7 @@ proof fn digit_becomes_term(
   (base, digit) = (repeated.factor.at(x), term.numerator.at(x))
   (done, all_copies) = (digits_at(digits[..at], base, x), base.power(repeated.multiplicity))
   if all_copies != 0 {
-    powers_of_one(term.power)
+    sums.powers_of_one(term.power)
     power_of_sum(base, at, term.power)
     prove digits_at(digits[..at + 1], base, x)
       == done.plus(digit.times(whole_number(base.power(at))))
@@ -163,12 +163,6 @@ proof fn group_is_moved(
     terms_are_joined(split.terms, terms, x)
     rational.plus_keeps_equality(earlier, earlier, group.plus(left), whole)
   }
-}
-
-proof fn powers_of_one(exponent: Int) {
-  claim Int(1).power(exponent) == 1
-
-  if exponent > 0 { powers_of_one(exponent - 1) }
 }
 
 proof fn rest_becomes_polynomial(
