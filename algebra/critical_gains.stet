@@ -16,7 +16,9 @@ pub fn critical_gains(bottom: IntPolynomial, top: IntPolynomial) -> IntPolynomia
   var upper = first_row(bottom, top, degree), lower = first_row(bottom, top, degree - 1)
   highest = copy upper[0]
 
-  // As in routh.stet, a new row is a multiple of the entry that led the row three above it.
+  // Cross-multiplying keeps fractions out of the table, but leaves a factor in each row from the
+  // fifth on: the entry that led the row three above it. Dividing that out, as Bareiss's method
+  // does, keeps the entries short, and keeps its roots out of the last one.
   var divisor = IntPolynomial.one()
   for row in 0..degree {
     if lower[0].is_zero() { return IntPolynomial.zero() }

@@ -35,6 +35,8 @@ fn try_table(polynomial: IntPolynomial, bits: Size) -> Attempt {
   require not polynomial.is_zero()
   claim if result is :settled(true) { has_no_outer_root(polynomial) }
 
+  // Only a row's first entry has to keep its bits. No other's sign is read, and a step depends only
+  // on the others' ratios to it, so any that are far smaller can be rounded away.
   var row = Row.of(polynomial).mirrored(polynomial.degree()).rounded(bits, 1)
   prove if is_clear(row, polynomial.degree()) { has_no_outer_root(polynomial) } by {
     first_row_decides(polynomial, row)

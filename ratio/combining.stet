@@ -94,6 +94,7 @@ pub fn Ratio.pow(self, exponent: Size) -> Ratio {
 
   claim every z: Point { result.is_defined_at(z) == @is_defined_at(z) }
 
+  // The power 0 is 1 only where the ratio is defined. Canceling this turns each pole into a hole.
   if exponent == 0 { return cancel(@bottom, @bottom, @excluded) }
 
   // Powers of polynomials with no common factor have none either.

@@ -82,7 +82,7 @@ test "one pole in forty decides" {
   expect one_over(others.mul(Polynomial.from_ints([41, -last]))).is_stable_sampled() == expected
 }
 
-test "a pole on the circle isn't stable, even at -1, which no s stands for" {
+test "a pole on the circle isn't stable, even at 1 or -1, or if it's repeated" {
   factor: List<Int> = each([1, 1], [1, -1], [1, 0, -1], [1, 0, 1], [1, 1, 1], [5, -6, 5])
   tried = product([(factor, each(1, 2, 3)), ([2, -1], each(0, 1, 2))])
   expect not tried.is_stable_sampled() and not one_over(tried).is_stable_sampled()

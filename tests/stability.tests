@@ -117,9 +117,9 @@ test "a loop around n equal lags has poles that no fraction gives, and a known c
 }
 
 test "a zero deep in the table is found, however long the coefficients are" {
-  // Routh's table is built from the bottom up. Its lowest rows are those of s^5 + 2s^4 + 2s^3 +
-  // 4s^2
-  // + 11s + 10, where one starts with zero though no root is on the axis, or of a stable quintic.
+  // Routh's table is built from the bottom up, starting with the rows of a quintic. The first is
+  // s^5 + 2s^4 + 2s^3 + 4s^2 + 11s + 10, where a row starts with zero though no root is on the
+  // axis. The second is stable.
   (upper, lower, expected) = each(
     ([1, 0, 2, 0, 11, 0], [2, 0, 4, 0, 10], false),
     ([1, 0, 10, 0, 5, 0], [5, 0, 10, 0, 1], true),
