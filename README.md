@@ -164,7 +164,7 @@ The proofs say what a call gives if it returns. That it does return, and how soo
 The prover has only integers, so four steps are textbook facts that it doesn't check.
 - The claims on values compare the two sides at every 64-bit integer. Two ratios that agree at that many points agree wherever both are defined.
 - The claims on holes stand for a complex number by the simplest polynomial that has it as a root (algebra/point.stet). They need that polynomial to be prime, which is proved only where the number is a fraction.
-- The stability claims say that the polynomial stays a fixed distance from zero at every unstable point `a + bi` where `a` and `b` are fractions (algebra/routh_proof.stet and algebra/unit_circle_proof.stet). A polynomial is continuous, so that rules out irrational roots too.
+- The stability claims say that the polynomial stays a fixed distance from zero at every unstable point `a + bi` where `a` and `b` are fractions (algebra/stability.stet). A polynomial is continuous, so that rules out irrational roots too.
 - The claims on limits don't say that nearby values approach what the textbook rules give. That's only tested.
 
 ## What's checked on every call

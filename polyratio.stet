@@ -33,6 +33,7 @@ import ./algebra/rational { sign_of, whole_number }
 import ./algebra/real_roots { real_roots }
 import ./algebra/routh
 import ./algebra/schur_cohn
+import ./algebra/stability
 import ./algebra/sums
 
 pub type Fraction = fraction.Fraction
@@ -306,7 +307,7 @@ pub proof fn evaluate_agrees_with_is_defined_at(ratio: Ratio, point: Fraction) {
 // stable. A factor that was canceled isn't a pole. To test those too, call `holes().is_stable()`.
 // This is the test for a ratio in s. For one in z, call `is_stable_sampled`.
 pub fn Ratio.is_stable(self) -> Bool {
-  claim if result { routh.has_no_unstable_root(@bottom) }
+  claim if result { stability.has_no_unstable_root(@bottom) }
 
   routh.is_stable(@bottom)
 }
@@ -314,7 +315,7 @@ pub fn Ratio.is_stable(self) -> Bool {
 // The test for a sampled filter, in z. Returns true if every pole is inside the unit circle, so a
 // pole on the circle isn't stable. To test the holes too, call `holes().is_stable_sampled()`.
 pub fn Ratio.is_stable_sampled(self) -> Bool {
-  claim if result { schur_cohn.has_no_outer_root(@bottom) }
+  claim if result { stability.has_no_outer_root(@bottom) }
 
   schur_cohn.is_stable(@bottom)
 }

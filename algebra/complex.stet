@@ -2,6 +2,8 @@
 
 pub spec data Complex { real: Int, imaginary: Int }
 
+pub spec fn real(value: Int) -> Complex { Complex { real: value, imaginary: 0 } }
+
 pub spec fn Complex.plus(self, other: Complex) -> Complex {
   Complex { real: @real + other.real, imaginary: @imaginary + other.imaginary }
 }

@@ -8,6 +8,7 @@ import ./point { Point }
 import ./rational { Rational, whole_number }
 import ./routh
 import ./schur_cohn
+import ./stability
 
 // The polynomial is `whole / divisor`, with the least positive divisor that makes `whole` whole. So
 // `==` compares values.
@@ -214,14 +215,14 @@ pub fn Polynomial.evaluate(self, point: Fraction) -> Fraction {
 
 // Returns true if every root has a negative real part. That's so of any constant but zero.
 pub fn Polynomial.is_stable(self) -> Bool {
-  claim if result { routh.has_no_unstable_root(@whole) }
+  claim if result { stability.has_no_unstable_root(@whole) }
 
   routh.is_stable(@whole)
 }
 
 // Returns true if every root is inside the unit circle. That's so of any constant but zero.
 pub fn Polynomial.is_stable_sampled(self) -> Bool {
-  claim if result { schur_cohn.has_no_outer_root(@whole) }
+  claim if result { stability.has_no_outer_root(@whole) }
 
   schur_cohn.is_stable(@whole)
 }

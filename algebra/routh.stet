@@ -8,6 +8,7 @@ import ./factors { common_factor }
 import ./formal { Whole }
 import ./int_polynomial { IntPolynomial }
 import ./integers { scale_both }
+import ./stability { ComplexFraction, has_margin, has_no_unstable_root, scaled_value, unit }
 
 // Returns true if every root has a negative real part.
 pub fn is_stable(polynomial: IntPolynomial) -> Bool {

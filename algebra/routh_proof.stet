@@ -6,41 +6,8 @@
 // either.
 part of routh
 
-// The number `top / bottom`, whose real part isn't negative.
-spec data UnstablePoint { top: Complex, bottom: Int } where top.real >= 0 and bottom > 0
-
-// The sum of the lowest `count` terms at the point, times `point.bottom^(count - 1)`.
-spec fn scaled_value(row: IntPolynomial, point: UnstablePoint, count: Int) -> Complex {
-  if count <= 0 { return Complex { real: 0, imaginary: 0 } }
-  last = point.top.power(count - 1).scaled(row.term(count - 1))
-  scaled_value(row, point, count - 1).scaled(point.bottom).plus(last)
-}
-
-// A proof has no irrational numbers, so this says that at the points a + bi with fractions a >= 0
-// and b, the square of the value is never less than some 1 / margin. That rules out every complex
-// root on or right of the axis, since such points come as near to one as you like.
-pub spec fn has_no_unstable_root(polynomial: IntPolynomial) -> Bool {
-  opaque
-
-  any margin: Whole { has_margin(polynomial, margin.value) }
-}
-
-spec fn has_margin(polynomial: IntPolynomial, margin: Int) -> Bool {
-  count = polynomial.coefficients.size
-  every point: UnstablePoint {
-    margin * scaled_value(polynomial, point, count).norm() >= unit(point, count)
-  }
-}
-
-// The norm that `scaled_value` gives a value of 1.
-spec fn unit(point: UnstablePoint, count: Int) -> Int {
-  claim result > 0
-
-  point.bottom.power(count - 1) * point.bottom.power(count - 1)
-}
-
 // The same as `scaled_value`, for the exact numbers that a row of the table estimates.
-spec fn row_value(row: Row, point: UnstablePoint, count: Int) -> Complex {
+spec fn row_value(row: Row, point: ComplexFraction, count: Int) -> Complex {
   if count <= 0 { return Complex { real: 0, imaginary: 0 } }
   last = point.top.power(count - 1).scaled(row.term(count - 1))
   row_value(row, point, count - 1).scaled(point.bottom).plus(last)
@@ -51,7 +18,7 @@ spec fn row_value(row: Row, point: UnstablePoint, count: Int) -> Complex {
 spec fn are_clear(
   upper: Complex,
   lower: Complex,
-  point: UnstablePoint,
+  point: ComplexFraction,
   one: Int,
   margin: Int,
 ) -> Bool {
@@ -62,14 +29,16 @@ spec fn are_clear(
 }
 
 spec fn rows_have_margin(upper: Row, lower: Row, count: Int, margin: Int) -> Bool {
-  margin > 0 and every point: UnstablePoint {
-    are_clear(
-      row_value(upper, point, count),
-      row_value(lower, point, count),
-      point,
-      unit(point, count),
-      margin,
-    )
+  margin > 0 and every point: ComplexFraction {
+    if point.lies(:on_or_right_of_axis) {
+      are_clear(
+        row_value(upper, point, count),
+        row_value(lower, point, count),
+        point,
+        unit(point, count),
+        margin,
+      )
+    }
   }
 }
 
@@ -97,10 +66,14 @@ proof fn first_rows_decide(polynomial: IntPolynomial, upper: Row, lower: Row, fa
   claim has_no_unstable_root(polynomial)
 
   prove every margin: Whole {
-    if rows_have_margin(upper, lower, count, margin.value) { has_margin(polynomial, margin.value) }
+    if rows_have_margin(upper, lower, count, margin.value) {
+      has_margin(polynomial, :on_or_right_of_axis, margin.value)
+    }
   } by {
-    prove every point: UnstablePoint {
-      margin.value * scaled_value(polynomial, point, count).norm() >= unit(point, count)
+    prove every point: ComplexFraction {
+      if point.lies(:on_or_right_of_axis) {
+        margin.value * scaled_value(polynomial, point, count).norm() >= unit(point, count)
+      }
     } by {
       rows_add_up(polynomial, upper, lower, factor, point, count)
       sum_is_not_small(
@@ -127,7 +100,7 @@ proof fn rows_add_up(
   upper: Row,
   lower: Row,
   factor: Int,
-  point: UnstablePoint,
+  point: ComplexFraction,
   count: Int,
 ) {
   require every power in 0..count {
@@ -149,7 +122,7 @@ spec fn Step.holds_for(self, power: Int) -> Bool {
   @next.term(power) == @pivot * @upper.term(power) - @above * @lower.term(power - 1)
 }
 
-proof fn step_at_point(step: Step, point: UnstablePoint, count: Int) {
+proof fn step_at_point(step: Step, point: ComplexFraction, count: Int) {
   require count >= 0, every power in 0..=count { step.holds_for(power) }
   claim row_value(step.next, point, count + 1)
     == row_value(step.upper, point, count + 1)
@@ -172,7 +145,7 @@ proof fn step_at_point(step: Step, point: UnstablePoint, count: Int) {
 
 proof fn step_at_next_term(
   step: Step,
-  point: UnstablePoint,
+  point: ComplexFraction,
   upper: Complex,
   lower: Complex,
   next: Complex,
@@ -216,14 +189,16 @@ proof fn step_keeps_rows_clear(step: Step, count: Int) {
     }
   } by {
     above = Whole { value: step.margin_above(margin.value) }
-    prove every point: UnstablePoint {
-      are_clear(
-        row_value(step.upper, point, count),
-        row_value(step.lower, point, count),
-        point,
-        unit(point, count),
-        above.value,
-      )
+    prove every point: ComplexFraction {
+      if point.lies(:on_or_right_of_axis) {
+        are_clear(
+          row_value(step.upper, point, count),
+          row_value(step.lower, point, count),
+          point,
+          unit(point, count),
+          above.value,
+        )
+      }
     } by {
       step_at_point(step, point, count - 1)
       lower = row_value(step.lower, point, count - 1)
@@ -246,13 +221,13 @@ proof fn stays_clear(
   upper: Complex,
   short: Complex,
   next: Complex,
-  point: UnstablePoint,
+  point: ComplexFraction,
   one: Int,
   margin: Int,
 ) {
   spec lower = short.scaled(point.bottom)
 
-  require step.pivot > 0, step.above > 0, margin > 0
+  require point.lies(:on_or_right_of_axis), step.pivot > 0, step.above > 0, margin > 0
   require next == upper.scaled(step.pivot).plus(point.top.times(short).scaled(-step.above))
   require are_clear(lower, next, point, one, margin)
 
@@ -332,70 +307,26 @@ proof fn last_rows_are_clear(upper: Row, lower: Row, count: Int) {
   require count >= 1, upper.term(0) > 0, is_row(upper, 0), is_row(lower, -1)
   claim rows_are_clear(upper, lower, count)
 
-  prove every point: UnstablePoint {
-    are_clear(
-      row_value(upper, point, count),
-      row_value(lower, point, count),
-      point,
-      unit(point, count),
-      1,
-    )
+  prove every point: ComplexFraction {
+    if point.lies(:on_or_right_of_axis) {
+      are_clear(
+        row_value(upper, point, count),
+        row_value(lower, point, count),
+        point,
+        unit(point, count),
+        1,
+      )
+    }
   } by {
     constant_at_point(upper, point, count)
     constant_at_point(lower, point, count)
   }
 }
 
-proof fn constant_at_point(row: Row, point: UnstablePoint, count: Int) {
+proof fn constant_at_point(row: Row, point: ComplexFraction, count: Int) {
   require count >= 1, every power in 1..count { row.term(power) == 0 }
   claim row_value(row, point, count)
     == Complex { real: row.term(0) * point.bottom.power(count - 1), imaginary: 0 }
 
   if count > 1 { constant_at_point(row, point, count - 1) }
-}
-
-// The rest are checks on the definition of `has_no_unstable_root`. It finds a root of x^2 + n^2,
-// even if n is beyond an Int.
-pub proof fn a_root_on_the_axis_is_unstable(polynomial: IntPolynomial, n: Integer) {
-  require polynomial.degree() == 2, n.value() > 1 << 64
-  require polynomial.term(2) == 1,
-    polynomial.term(1) == 0,
-    polynomial.term(0) == n.value() * n.value()
-  claim not has_no_unstable_root(polynomial)
-
-  point = UnstablePoint { top: Complex { real: 0, imaginary: n.value() }, bottom: 1 }
-  prove scaled_value(polynomial, point, 3).norm() == 0
-}
-
-// It also finds ±i√2, which aren't among the points, as roots of x^2 + 2.
-pub proof fn an_irrational_root_on_the_axis_is_unstable(polynomial: IntPolynomial) {
-  require polynomial.degree() == 2
-  require polynomial.term(2) == 1, polynomial.term(1) == 0, polynomial.term(0) == 2
-  claim not has_no_unstable_root(polynomial)
-
-  prove every margin: Whole { not has_margin(polynomial, margin.value) } by {
-    nearer_points_break_the_margin(polynomial, margin.value, 3, 2)
-  }
-}
-
-// `top / bottom` is one of the fractions 3/2, 17/12, 99/70 and so on, which approach √2.
-proof fn nearer_points_break_the_margin(
-  polynomial: IntPolynomial,
-  margin: Int,
-  top: Int,
-  bottom: Int,
-) {
-  decreases max(0, margin + 1 - bottom)
-  require polynomial.degree() == 2
-  require polynomial.term(2) == 1, polynomial.term(1) == 0, polynomial.term(0) == 2
-  require top > 0, bottom > 0, top * top - 2 * bottom * bottom == 1
-  claim not has_margin(polynomial, margin)
-
-  if bottom <= margin {
-    nearer_points_break_the_margin(polynomial, margin, 3 * top + 4 * bottom, 2 * top + 3 * bottom)
-  } else {
-    point = UnstablePoint { top: Complex { real: 0, imaginary: top }, bottom }
-    prove point.top.power(2) == point.top.times(point.top)
-    prove scaled_value(polynomial, point, 2) == Complex { real: 2 * bottom, imaginary: 0 }
-  }
 }

@@ -1,12 +1,13 @@
 // Schur and Cohn's test for sampled filters.
-part unit_circle_proof
+part schur_cohn_proof
 
-import ./complex { Complex, norm_of_a_sum }
+import ./complex { Complex, norm_of_a_sum, real }
 import ./estimates { Attempt, Row, settle }
 import ./factors { common_factor }
-import ./formal { Formal, Whole }
+import ./formal { Whole }
 import ./int_polynomial { IntPolynomial }
 import ./integers { scale_both }
+import ./stability { ComplexFraction, has_margin, has_no_outer_root, scaled_value, unit }
 
 // Returns true if every root is inside the unit circle.
 pub fn is_stable(polynomial: IntPolynomial) -> Bool {

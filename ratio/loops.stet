@@ -37,7 +37,7 @@ spec fn denominators_at(parts: [Ratio], x: Int) -> Int {
 // one part can go unseen, so don't multiply them first.
 pub fn Loop.new(parts: [Ratio], sign: Feedback = :negative) -> Loop fails LoopError {
   claim if succeeds {
-    not parts.is_empty() and every ratio in parts { routh.has_no_unstable_root(ratio.excluded) }
+    not parts.is_empty() and every ratio in parts { stability.has_no_unstable_root(ratio.excluded) }
   }
 
   claim if succeeds {
@@ -111,7 +111,7 @@ pub type Verdict = hidden_mode(Polynomial) | ill_posed | stable | unstable
 
 pub fn Loop.verdict(self, gain: Fraction) -> Verdict {
   claim if result is :stable {
-    routh.has_no_unstable_root(whole_of(@characteristic(gain)))
+    stability.has_no_unstable_root(whole_of(@characteristic(gain)))
       and @characteristic(gain).degree() >= @bottom.degree()
   }
 
@@ -134,7 +134,7 @@ pub proof fn a_stable_loop_hides_no_mode(parts: [Ratio], sign: Feedback, gain: F
       and built.verdict(gain) returns found
       and built.characteristic(gain) returns modes
       and found is :stable {
-    routh.has_no_unstable_root(whole_of(modes)) and every z: Point {
+    stability.has_no_unstable_root(whole_of(modes)) and every z: Point {
       if cancels_at(parts, z) { whole_of(modes).is_zero_at(z) }
     }
   }

@@ -7,56 +7,33 @@
 // positive number first keeps that so.
 part of schur_cohn
 
-// The number `top / bottom`, which is at least 1 from the origin.
-spec data OuterPoint { top: Complex, bottom: Int }
-  where bottom > 0 and top.norm() >= bottom * bottom
-
-spec fn real(value: Int) -> Complex { Complex { real: value, imaginary: 0 } }
-
-// The value at `top / bottom` times `bottom^degree`, where no term is higher than `degree`.
-spec fn value_over(a: Formal, top: Complex, bottom: Int, degree: Int) -> Complex {
-  :terms(lowest, rest) = a else return real(0)
-  top.times(value_over(rest, top, bottom, degree - 1)).plus(real(lowest * bottom.power(degree)))
-}
-
-// As with `has_no_unstable_root`, this says that at the points a + bi with fractions a and b, on or
-// outside the circle, the square of the value is never less than some 1 / margin.
-pub spec fn has_no_outer_root(polynomial: IntPolynomial) -> Bool {
-  opaque
-
-  any margin: Whole { has_outer_margin(polynomial.formal(), margin.value) }
-}
-
-spec fn has_outer_margin(a: Formal, margin: Int) -> Bool {
-  degree = a.size() - 1
-  every z: OuterPoint {
-    margin * value_over(a, z.top, z.bottom, degree).norm() >= square(z.bottom.power(degree))
-  }
-}
-
 spec fn square(n: Int) -> Int { n * n }
 
-// The same as `value_over`, where the coefficients are the exact numbers that a row estimates. The
-// lowest is at `from`, and the others follow in the direction of `step`.
-spec fn row_value(row: Row, from: Int, step: Int, z: OuterPoint, degree: Int) -> Complex {
+// The same as `scaled_value`, where the coefficients are the exact numbers that a row estimates.
+// The lowest is at `from`, and the others follow in the direction of `step`.
+spec fn row_value(row: Row, from: Int, step: Int, z: ComplexFraction, degree: Int) -> Complex {
   if degree < 0 { return real(0) }
   higher = row_value(row, from + step, step, z, degree - 1)
   z.top.times(higher).plus(real(row.term(from) * z.bottom.power(degree)))
 }
 
-spec fn backward(row: Row, z: OuterPoint, degree: Int) -> Complex {
+spec fn backward(row: Row, z: ComplexFraction, degree: Int) -> Complex {
   row_value(row, degree, -1, z, degree)
 }
 
-spec fn forward(row: Row, z: OuterPoint, degree: Int) -> Complex { row_value(row, 0, 1, z, degree) }
+spec fn forward(row: Row, z: ComplexFraction, degree: Int) -> Complex {
+  row_value(row, 0, 1, z, degree)
+}
 
-spec fn is_clear_at(row: Row, degree: Int, margin: Int, z: OuterPoint) -> Bool {
+spec fn is_clear_at(row: Row, degree: Int, margin: Int, z: ComplexFraction) -> Bool {
   norm = backward(row, z, degree).norm()
   forward(row, z, degree).norm() <= norm and margin * norm >= square(z.bottom.power(degree))
 }
 
 spec fn row_has_margin(row: Row, degree: Int, margin: Int) -> Bool {
-  margin > 0 and every z: OuterPoint { is_clear_at(row, degree, margin, z) }
+  margin > 0 and every z: ComplexFraction {
+    if z.lies(:on_or_outside_circle) { is_clear_at(row, degree, margin, z) }
+  }
 }
 
 spec fn is_clear(row: Row, degree: Int) -> Bool {
@@ -75,30 +52,44 @@ proof fn first_row_decides(polynomial: IntPolynomial, row: Row) {
 
   prove every margin: Whole {
     if row_has_margin(row, degree, margin.value) {
-      has_outer_margin(polynomial.formal(), margin.value)
+      has_margin(polynomial, :on_or_outside_circle, margin.value)
     }
   } by {
-    prove every z: OuterPoint {
-      margin.value * value_over(polynomial.formal(), z.top, z.bottom, degree).norm()
-        >= square(z.bottom.power(degree))
+    prove every z: ComplexFraction {
+      if z.lies(:on_or_outside_circle) {
+        margin.value * scaled_value(polynomial, z, degree + 1).norm() >= unit(z, degree + 1)
+      }
     } by {
       first_row_value(polynomial, row, z, degree)
     }
   }
 }
 
-// Read backward, the first row's entries up to `last` are the polynomial's highest terms.
-proof fn first_row_value(polynomial: IntPolynomial, row: Row, z: OuterPoint, last: Int) {
+// Read backward from its end, the first row has the polynomial's terms up to x^last.
+proof fn first_row_value(polynomial: IntPolynomial, row: Row, z: ComplexFraction, last: Int) {
   spec degree = polynomial.degree()
 
   decreases last + 1
   require -1 <= last <= degree
   require every power in 0..=degree { row.term(power) == polynomial.term(degree - power) }
 
-  claim value_over(formal.from_terms(polynomial.coefficients, degree - last), z.top, z.bottom, last)
-    == backward(row, z, last)
+  claim scaled_value(polynomial, z, last + 1) == row_value(row, degree, -1, z, last)
 
-  if last >= 0 { first_row_value(polynomial, row, z, last - 1) }
+  if last >= 0 {
+    first_row_value(polynomial, row, z, last - 1)
+    highest_term_is_added(row, degree, -1, z, last)
+  }
+}
+
+proof fn highest_term_is_added(row: Row, from: Int, step: Int, z: ComplexFraction, degree: Int) {
+  decreases degree
+  require degree >= 0
+  claim row_value(row, from, step, z, degree)
+    == row_value(row, from, step, z, degree - 1)
+      .scaled(z.bottom)
+      .plus(z.top.power(degree).scaled(row.term(from + step * degree)))
+
+  if degree > 0 { highest_term_is_added(row, from + step, step, z, degree - 1) }
 }
 
 // One step of the table: `next` is `first` times the row, less `last` times its mirror image.
@@ -110,7 +101,7 @@ spec fn Step.holds(self) -> Bool {
   }
 }
 
-proof fn step_at_point(step: Step, from: Int, direction: Int, z: OuterPoint, degree: Int) {
+proof fn step_at_point(step: Step, from: Int, direction: Int, z: ComplexFraction, degree: Int) {
   decreases degree + 1
   require step.holds(), -1 <= degree <= step.degree
   require (direction == 1 and from == step.degree - degree) or (direction == -1 and from == degree)
@@ -122,15 +113,6 @@ proof fn step_at_point(step: Step, from: Int, direction: Int, z: OuterPoint, deg
   if degree >= 0 {
     step_at_point(step, from + direction, direction, z, degree - 1)
   }
-}
-
-proof fn highest_term_is_zero(row: Row, from: Int, z: OuterPoint, degree: Int) {
-  decreases degree
-  require degree >= 0, row.term(from + degree) == 0
-  claim row_value(row, from, 1, z, degree)
-    == row_value(row, from, 1, z, degree - 1).scaled(z.bottom)
-
-  if degree > 0 { highest_term_is_zero(row, from + 1, z, degree - 1) }
 }
 
 proof fn step_keeps_row_clear(step: Step) {
@@ -145,11 +127,13 @@ proof fn step_keeps_row_clear(step: Step) {
     if row_has_margin(step.next, degree - 1, margin.value) { is_clear(step.row, degree) }
   } by {
     above = Whole { value: 4 * square(step.first) * margin.value }
-    prove every z: OuterPoint { is_clear_at(step.row, degree, above.value, z) } by {
+    prove every z: ComplexFraction {
+      if z.lies(:on_or_outside_circle) { is_clear_at(step.row, degree, above.value, z) }
+    } by {
       prove is_clear_at(step.next, degree - 1, margin.value, z)
       step_at_point(step, degree, -1, z, degree)
       step_at_point(step, 0, 1, z, degree)
-      highest_term_is_zero(step.next, 0, z, degree)
+      highest_term_is_added(step.next, 0, 1, z, degree)
       stays_clear(
         step,
         Values { backward: backward(step.row, z, degree), forward: forward(step.row, z, degree) },
@@ -172,13 +156,13 @@ proof fn stays_clear(
   step: Step,
   row: Values,
   next: Values,
-  z: OuterPoint,
+  z: ComplexFraction,
   scale: Int,
   margin: Int,
 ) {
   spec (a, b) = (step.first, step.last)
 
-  require square(a) > square(b), margin > 0
+  require z.lies(:on_or_outside_circle), square(a) > square(b), margin > 0
   require z.top.times(next.backward) == row.backward.scaled(a).plus(row.forward.scaled(-b))
   require next.forward.scaled(z.bottom) == row.forward.scaled(a).plus(row.backward.scaled(-b))
   require next.forward.norm() <= next.backward.norm(),
@@ -219,19 +203,7 @@ proof fn last_row_is_clear(row: Row) {
   claim is_clear(row, 0)
 
   margin = Whole { value: 1 }
-  prove every z: OuterPoint { is_clear_at(row, 0, margin.value, z) }
-}
-
-// This is a check on the definition of `has_no_outer_root`. It finds the root of any az + b that's
-// on or outside the circle, however narrowly.
-pub proof fn a_real_outer_root_is_found(polynomial: IntPolynomial) {
-  spec (a, b) = (polynomial.term(1), polynomial.term(0))
-
-  require polynomial.degree() == 1, a > 0, b >= a or b <= -a
-
-  claim not has_no_outer_root(polynomial)
-
-  z = OuterPoint { top: real(-b), bottom: a }
-  prove polynomial.formal() == :terms(b, :terms(a, :zero))
-  prove value_over(polynomial.formal(), z.top, z.bottom, 1) == real(0)
+  prove every z: ComplexFraction {
+    if z.lies(:on_or_outside_circle) { is_clear_at(row, 0, margin.value, z) }
+  }
 }
