@@ -1,4 +1,5 @@
 import polyratio { Feedback, Fraction, Loop, Polynomial, Ratio, Verdict }
+import ./euclid { monic, plain_gcd }
 import ./samples { SmallLoop, fraction, product, ratio }
 
 fn verdict(parts: [Ratio], gain: Str) -> Verdict { Loop(parts).verdict(Fraction.parse(gain)) }
@@ -83,12 +84,6 @@ test "verdicts and refusals print" {
     == "the loop's numerator has a higher degree than its denominator"
 }
 
-// Euclid's algorithm, scaled to lead with 1.
-fn plain_gcd(a: Polynomial, b: Polynomial) -> Polynomial {
-  if not b.is_zero() { return plain_gcd(b, a.div_rem(b).1) }
-  a.div_rem(Polynomial.new([a.coefficient(a.degree())])).0
-}
-
 test "the verdict is the first that fits, by the definitions" (sample: SmallLoop) {
   var numerator = product([]), denominator = product([])
   for ratio in sample.parts() {
@@ -115,7 +110,7 @@ test "the verdict is the first that fits, by the definitions" (sample: SmallLoop
     expect tried.characteristic(gain) == modes
     found = tried.verdict(gain)
     if not common.is_stable() {
-      expect found is :hidden_mode(factor) and plain_gcd(factor, factor) == common
+      expect found is :hidden_mode(factor) and monic(factor) == common
     } else if modes.degree() < denominator.degree() {
       expect found == :ill_posed
     } else {

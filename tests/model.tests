@@ -1,6 +1,7 @@
 // Compares the package with a model that has no polynomials in it. The model works a formula out
 // at one point, step by step, and gives up at the first division by zero.
 import polyratio { Polynomial, Ratio }
+import ./euclid { plain_gcd }
 import ./quadratic { Number, number }
 import ./samples { fraction, ratio }
 
@@ -110,14 +111,6 @@ fn value_at(built: Ratio, x: Number) -> Number? {
   if is_hole { none } else { above.div(below) }
 }
 
-// Euclid's algorithm, which shares nothing with the way that the package cancels.
-fn share_a_root(a: Polynomial, b: Polynomial) -> Bool {
-  if b.is_zero() { return a.degree() != 0 }
-  remainder = a.div_rem(b).1
-  leading = remainder.coefficients().first() else return b.degree() > 0
-  share_a_root(b, remainder.div_rem(Polynomial.new([leading])).0)
-}
-
 fn expect_agreement(base: [Int], start: Operand, all_steps: [Step], points: [Number]) {
   polynomial = Polynomial.from_ints(base)
   for count in 0..=all_steps.size {
@@ -137,8 +130,8 @@ fn expect_agreement(base: [Int], start: Operand, all_steps: [Step], points: [Num
     }
 
     // Canceling is complete, even at roots that aren't among the points.
-    expect not share_a_root(built.numerator(), built.denominator())
-    expect not share_a_root(built.holes(), built.denominator())
+    expect plain_gcd(built.numerator(), built.denominator()).degree() == 0
+    expect plain_gcd(built.holes(), built.denominator()).degree() == 0
 
     // The result is in the same form as when it's written out and canceled again.
     expect built

@@ -1,5 +1,5 @@
 import polyratio { Fraction, Loop, Polynomial, Ratio }
-import ./samples { fraction, product, ratio }
+import ./samples { Roots, fraction, product, ratio }
 
 fn passes(coefficients: [Int]) -> Bool { Polynomial.from_ints(coefficients).is_stable_sampled() }
 
@@ -99,14 +99,6 @@ test "every small cubic follows Jury's rule" {
       }
     }
   }
-}
-
-// The roots are (real ± sqrt(-spread)) / scale, or just real / scale if there's no spread.
-type Roots { real: Int, spread: u8?, scale: Int } where -9 <= real <= 9 and 1 <= scale <= 19
-
-fn Roots.factor(self) -> List<Int> {
-  spread = @spread else return [@scale, -@real]
-  [@scale * @scale, -2 * @scale * @real, @real * @real + spread]
 }
 
 // The square of the roots' distance from 0, times that of the scale.

@@ -19,6 +19,14 @@ pub fn product(factors: [(List<Int>, Int)]) -> Polynomial {
   total
 }
 
+// The roots are (real ± sqrt(-spread)) / scale, or just real / scale if there's no spread.
+pub data Roots { real: Int, spread: u8?, scale: Int } where -9 <= real <= 9 and 1 <= scale <= 19
+
+pub fn Roots.factor(self) -> List<Int> {
+  spread = @spread else return [@scale, -@real]
+  [@scale * @scale, -2 * @scale * @real, @real * @real + spread]
+}
+
 // These are few, so that parts often share a root, and mostly positive, so that loops are often
 // stable.
 type Coefficient = Int where -1 <= it <= 4

@@ -1,5 +1,5 @@
 import polyratio { Fraction, Polynomial, Ratio }
-import ./samples { fraction, product, ratio }
+import ./samples { Roots, fraction, product, ratio }
 
 fn is_stable(coefficients: [Int]) -> Bool { Polynomial.from_ints(coefficients).is_stable() }
 
@@ -44,14 +44,6 @@ test "every small cubic follows the textbook rule" {
       }
     }
   }
-}
-
-// The roots are (real ± sqrt(-spread)) / scale, or just real / scale if there's no spread.
-type Roots { real: Int, spread: u8?, scale: Int } where -9 <= real <= 9 and 1 <= scale <= 5
-
-fn Roots.factor(self) -> List<Int> {
-  spread = @spread else return [@scale, -@real]
-  [@scale * @scale, -2 * @scale * @real, @real * @real + spread]
 }
 
 fn moved_left(all: [Roots]) -> Polynomial {
