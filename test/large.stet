@@ -2,12 +2,7 @@
 // An argument multiplies the sizes.
 import polyratio { Fraction, Polynomial, Ratio }
 import random
-
-fn timed(name: Str, holds: fn() -> Bool fails polyratio.DivisionByZero) {
-  start = Clock.monotonic()
-  if not holds() { panic("{name} gave a wrong answer") }
-  Console.print("{name}: {(Clock.monotonic() - start).ms()} ms")
-}
+import ./stopwatch { Stopwatch, size_factor }
 
 // Returns a polynomial whose coefficients have up to nine digits.
 fn dense(degree: Size, seed: u64) -> Ratio {
@@ -28,28 +23,24 @@ fn rising(count: Size) -> Ratio {
 
 fn adds_back(ratio: Ratio) -> Bool { ratio.partial_fractions().sum() == ratio }
 
-fn main() {
-  size = if Env.args() is [argument] {
-    argument.to_int() else panic("the size is a number")
-  } else {
-    1
-  }
-
+fn main() -> u8 {
+  var watch = Stopwatch {}
+  size = size_factor()
   one = Ratio.from_int(1)
 
-  timed("arithmetic at degree {500 * size}", () => {
+  watch.check_scaled("arithmetic at degree {500 * size}", () => {
     a = dense(500 * size, 1).div(dense(500 * size, 2))
     b = dense(500 * size, 3).div(dense(500 * size, 4))
     back = a.add(b).sub(b)
     back.without_holes() == a and back.holes() == Ratio(b.denominator(), b.denominator()).holes()
   })
 
-  timed("feedback at degree {500 * size}", () => {
+  watch.check_scaled("feedback at degree {500 * size}", () => {
     a = dense(500 * size, 1).div(dense(500 * size, 2))
     a.feedback(a) == a.div(one.add(a.mul(a)))
   })
 
-  timed("substitution to degree {400 * size}", () => {
+  watch.check_scaled("substitution to degree {400 * size}", () => {
     inner = dense(20, 1).div(dense(20, 2))
     outer = dense(20 * size, 3).div(dense(20 * size, 4))
     point = Fraction.from_ints(2, 3)
@@ -57,20 +48,22 @@ fn main() {
     outer.substitute(inner).evaluate(point) == outer.evaluate(between)
   })
 
-  timed("stability at degree {80 * size}", () => {
+  watch.check_scaled("stability at degree {80 * size}", () => {
     stable = one.div(rising(80 * size))
     stable.is_stable() and not stable.mul(Ratio.from_ints([1], [1, 0, 7])).is_stable()
   })
 
-  timed("partial fractions over three factors of degree {20 * size}", () => {
+  watch.check_scaled("partial fractions over three factors of degree {20 * size}", () => {
     degree = 20 * size
     adds_back(one.div(dense(degree, 1).mul(dense(degree, 2).pow(2)).mul(dense(degree, 3).pow(3))))
   })
 
-  timed("partial fractions and limits at poles of order {150 * size}", () => {
+  watch.check_scaled("partial fractions and limits at poles of order {150 * size}", () => {
     ratio = Ratio.from_ints([1], [2, 1])
       .pow(150 * size)
       .mul(Ratio.from_ints([1], [1, -3]).pow(150 * size + 1))
     adds_back(ratio) and ratio.limit_at(Fraction.from_ints(-1, 2)) == :minus_infinity
   })
+
+  watch.exit_code()
 }

@@ -1,7 +1,7 @@
 // Fails if a filter with thousands of poles at 0 isn't split, added back and evaluated in time.
 import polyratio { Fraction, PartialFractions, Polynomial, Ratio }
 import random
-import ./filters { delay, drawn, moving_average, sparse }
+import ./samples { delay, drawn, moving_average, sparse }
 import ./stopwatch { Stopwatch, usual_limit }
 
 fn split_and_add_back(
@@ -121,5 +121,5 @@ fn main() -> u8 {
   time_average_and_low_pass(edit watch)
   time_drawn_poles(edit watch)
 
-  if watch.is_too_slow { 1 } else { 0 }
+  watch.exit_code()
 }

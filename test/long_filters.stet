@@ -1,7 +1,7 @@
 // Fails if a filter that's 1,000 samples long isn't tested for stability in seconds.
 import polyratio { Fraction, Ratio }
 import random
-import ./filters { delay, drawn, moving_average, sparse }
+import ./samples { delay, drawn, moving_average, sparse }
 import ./stopwatch { Stopwatch }
 
 fn judge(edit watch: Stopwatch, name: Str, filter: Ratio, expected: Bool) {
@@ -79,5 +79,5 @@ fn main() -> u8 {
   time_common_filters(edit watch)
   time_delay_lines(edit watch)
 
-  if watch.is_too_slow { 1 } else { 0 }
+  watch.exit_code()
 }

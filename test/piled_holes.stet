@@ -1,7 +1,7 @@
 // Fails if the holes that a long chain of steps leaves aren't tested for stability in time.
 import polyratio { Fraction, Loop, Polynomial, Ratio }
 import random
-import ./filters { drawn }
+import ./samples { drawn, ladder }
 import ./stopwatch { Stopwatch }
 
 // The holes of a lattice of 40 stages are the slowest job, and get longer than the others.
@@ -24,17 +24,6 @@ fn lattice(ks: [Fraction]) -> Ratio {
   for value in ks {
     k = Ratio.constant(value)
     total = z.add(k).div(k.mul(z).add(one)).substitute(total.div(z))
-  }
-
-  total
-}
-
-// Returns the impedance of coils and capacitors that end in a resistor. Again the poles of each
-// stage are holes of the next, and they're all on the left if each value is positive.
-fn ladder(values: [Fraction]) -> Ratio {
-  var total = Ratio.from_int(1)
-  for value in values {
-    total = total.add(Ratio.constant(value).mul(Ratio.variable())).reciprocal()
   }
 
   total
@@ -110,5 +99,5 @@ fn main() -> u8 {
   time_rising_values(edit watch)
   time_drawn_values(edit watch)
 
-  if watch.is_too_slow { 1 } else { 0 }
+  watch.exit_code()
 }

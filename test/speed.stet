@@ -1,19 +1,8 @@
 // Fails if work that a user could well ask for takes far longer than it needs to.
 import polyratio { Fraction, Loop, Ratio }
 import random
-import ./filters { drawn }
+import ./samples { delay, drawn, ladder }
 import ./stopwatch { Stopwatch }
-
-// Returns the impedance of a ladder of coils and capacitors that ends in a resistor. The poles of
-// each stage are holes of the next, so there are far more holes than poles.
-fn ladder(count: Size) -> Ratio {
-  var rng = random.new(1), total = Ratio.from_int(1)
-  for _ in 0..count {
-    total = total.add(Ratio.from_ints([rng.below(999) + 1, 0], [1_000])).reciprocal()
-  }
-
-  total
-}
 
 type Operation = add | sub | mul | div | feedback | reciprocal | power_of_zero | split_and_sum
 
@@ -60,11 +49,6 @@ fn time_canceling(edit watch: Stopwatch, network: Ratio) {
 
   _ = watch.time("a sum of 200 terms with different poles", () => long_sum(200, 200))
   _ = watch.time("a sum of 400 terms that share poles", () => long_sum(400, 1))
-}
-
-// Returns a filter with one pole, behind a delay of `samples`.
-fn delayed_filter(samples: Size) -> Ratio {
-  Ratio.from_ints([10], [10, -9]).div(Ratio.variable().pow(samples))
 }
 
 // A pole of high order has to be cheap to split off and to add back, wherever it is and whatever
@@ -139,15 +123,20 @@ fn time_sampled_stability(edit watch: Stopwatch) {
 
 fn main() -> u8 {
   var watch = Stopwatch {}
-  network = watch.time("a ladder of 40 parts", () => ladder(40))
+  var rng = random.new(1)
+  values = List.filled_by(40, _ => Fraction.from_ints(rng.below(999) + 1, 1_000))
+  network = watch.time("a ladder of 40 parts", () => ladder(values))
   if network.holes().degree() != 39 * 40 / 2 { panic("the ladder has the wrong holes") }
   time_canceling(edit watch, network)
 
-  parts = watch.time("a delayed filter, split", () => delayed_filter(2_000).partial_fractions())
+  parts = watch.time("a delayed filter, split", () => {
+    Ratio.from_ints([10], [10, -9]).mul(delay(2_000)).partial_fractions()
+  })
+
   if parts.terms.size != 2_001 { panic("the filter has the wrong terms") }
   time_splitting(edit watch)
   time_tuning(edit watch)
   time_sampled_stability(edit watch)
 
-  if watch.is_too_slow { 1 } else { 0 }
+  watch.exit_code()
 }

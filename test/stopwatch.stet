@@ -27,3 +27,21 @@ pub fn Stopwatch.time<T: Copy + Owned, E: Copy>(
   if elapsed > limit { @is_too_slow = true }
   answer
 }
+
+// A script's argument multiplies the sizes of some jobs, to show how their times grow.
+pub fn size_factor() -> Size {
+  [argument] = Env.args() else return 1
+  argument.to_int() else panic("the size is a number")
+}
+
+// Times one of those jobs, which returns whether its answer was right. Its limit grows with it.
+pub fn Stopwatch.check_scaled<E: Copy>(edit self, name: Str, job: concurrent fn() -> Bool fails E)
+    fails E {
+  if not @time(name, usual_limit * size_factor().pow(4), job) {
+    panic("{name} gave a wrong answer")
+  }
+}
+
+pub fn Stopwatch.exit_code(self) -> u8 {
+  if @is_too_slow { 1 } else { 0 }
+}

@@ -1,4 +1,4 @@
-// The sampled filters that the scripts in this folder time.
+// The numbers and ratios that more than one script in this folder needs.
 import polyratio { Fraction, Polynomial, Ratio }
 import random
 
@@ -24,4 +24,15 @@ pub fn drawn(edit rng: random.Rng, start: Str, digits: Size) -> Fraction {
   var number = copy start
   for _ in 0..digits { number.add_int(rng.below(9) + 1) }
   Fraction.parse(number)
+}
+
+// Returns the impedance of coils and capacitors that end in a resistor. The poles of each stage are
+// holes of the next, and they're all on the left if each value is positive.
+pub fn ladder(values: [Fraction]) -> Ratio {
+  var total = Ratio.from_int(1)
+  for value in values {
+    total = total.add(Ratio.constant(value).mul(Ratio.variable())).reciprocal()
+  }
+
+  total
 }
