@@ -36,3 +36,38 @@ pub fn ladder(values: [Fraction]) -> Ratio {
 
   total
 }
+
+// Returns a polynomial whose coefficients have up to nine digits.
+pub fn dense(degree: Size, seed: u64) -> Ratio {
+  var rng = random.new(seed)
+  coefficients = List.filled_by(degree + 1, _ => rng.below(999_999_999) + 1)
+  Ratio.from_polynomial(Polynomial.from_ints(coefficients))
+}
+
+// Returns a filter with no feedback, whose taps are positive. All but one in every `gap` are 0.
+pub fn drawn_taps(edit rng: random.Rng, count: Size, digits: Size, gap: Size = 1) -> Polynomial {
+  Polynomial.new(List.filled_by(count, at => {
+    if at % gap == 0 or at == count - 1 {
+      drawn(edit rng, "0.", digits)
+    } else {
+      Fraction.from_int(0)
+    }
+  }))
+}
+
+// The filter `taps / z^order`.
+pub data LongFilter { name: Text, taps: Polynomial, order: Size }
+
+pub fn LongFilter.ratio(self) -> Ratio { Ratio.from_polynomial(@taps).mul(delay(@order)) }
+
+// No call may take a pass over one of these for each of its poles at 0, whatever the taps are, and
+// even if half of them look ahead.
+pub fn long_filters() -> List<LongFilter> {
+  var rng = random.new(1), filters = List<LongFilter>()
+  for (digits, gap, order) in [(3, 1, 44_099), (16, 1, 44_099), (6, 441, 44_099), (6, 1, 22_049)] {
+    name = "44,100 taps of {digits} digits, {gap} apart, over z^{order}"
+    filters.push(LongFilter { name, taps: drawn_taps(edit rng, 44_100, digits, gap), order })
+  }
+
+  filters
+}

@@ -4,7 +4,7 @@ import tasks
 // Most jobs take a second or two at most, so this leaves room for a slow machine.
 pub const usual_limit = 10s
 
-pub type Stopwatch { pub is_too_slow: Bool = false }
+pub data Stopwatch { is_too_slow: Bool = false }
 
 // A job that computes for twice its limit ends the script, since it might otherwise take hours.
 pub fn Stopwatch.time<T: Copy + Owned, E: Copy>(

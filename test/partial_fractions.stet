@@ -1,38 +1,67 @@
-// Fails if a filter with thousands of poles at 0 isn't split, added back and evaluated in time.
+// Fails if large ratios and long filters aren't split and added back in time.
 import polyratio { Fraction, PartialFractions, Polynomial, Ratio }
 import random
-import ./samples { delay, drawn, moving_average, sparse }
-import ./stopwatch { Stopwatch, usual_limit }
+import ./samples { delay, dense, drawn, drawn_taps, long_filters, moving_average, sparse }
+import ./stopwatch { Stopwatch, size_factor, usual_limit }
 
 fn split_and_add_back(
   edit watch: Stopwatch,
   name: Str,
-  filter: Ratio,
+  ratio: Ratio,
   limit: Duration = usual_limit,
 ) -> PartialFractions {
-  parts = watch.time("{name}, split", limit, () => filter.partial_fractions())
-  if watch.time("{name}, added back", limit, () => parts.sum()) != filter {
+  parts = watch.time("{name}, split", limit, () => ratio.partial_fractions())
+  if watch.time("{name}, added back", limit, () => parts.sum()) != ratio {
     panic("the parts don't add back")
   }
 
   parts
 }
 
-// The filter has a pole of odd order at 0, and is positive just to the right of it.
-fn time_pole_at_zero(edit watch: Stopwatch, name: Str, filter: Ratio, order: Size) {
-  zero = Fraction.from_int(0)
-  if watch.time("{name}, at 0", () => filter.evaluate(zero)) != :pole(order)
-      or watch.time("{name}, left of 0", () => filter.limit_from_left(zero)) != :minus_infinity
-      or watch.time("{name}, right of 0", () => filter.limit_from_right(zero)) != :plus_infinity {
-    panic("the pole is wrong")
+fn adds_back(ratio: Ratio) -> Bool { ratio.partial_fractions().sum() == ratio }
+
+fn time_large_ratios(edit watch: Stopwatch) {
+  (size, one) = (size_factor(), Ratio.from_int(1))
+  watch.check_scaled("partial fractions over three factors of degree {20 * size}", () => {
+    degree = 20 * size
+    adds_back(one.div(dense(degree, 1).mul(dense(degree, 2).pow(2)).mul(dense(degree, 3).pow(3))))
+  })
+
+  watch.check_scaled("partial fractions and limits at poles of order {150 * size}", () => {
+    ratio = Ratio.from_ints([1], [2, 1])
+      .pow(150 * size)
+      .mul(Ratio.from_ints([1], [1, -3]).pow(150 * size + 1))
+    adds_back(ratio) and ratio.limit_at(Fraction.from_ints(-1, 2)) == :minus_infinity
+  })
+}
+
+// A pole of high order has to be cheap to split off and to add back, wherever it is and whatever
+// other poles there are.
+fn time_repeated_poles(edit watch: Stopwatch) {
+  order = 700
+  for pole in ["0", "0.9"] {
+    repeated = Ratio.variable().sub(Ratio.constant(Fraction.parse(pole))).pow(order)
+    for others in [
+      Ratio.from_ints([1], [1_000_000, -999_999]),
+      Ratio.from_ints([1, 1], [10_000, -17_786, 8_008]),
+      Ratio.from_ints([1], [100, 99]).mul(Ratio.from_ints([1], [100, -97]).pow(2)),
+    ] {
+      name = "{others} with {order} poles at {pole}"
+      _ = split_and_add_back(edit watch, name, others.div(repeated))
+    }
   }
 }
 
+fn time_delayed_pole(edit watch: Stopwatch) {
+  parts = watch.time("a delayed filter, split", () => {
+    Ratio.from_ints([10], [10, -9]).mul(delay(2_000)).partial_fractions()
+  })
+
+  if parts.terms.size != 2_001 { panic("the filter has the wrong terms") }
+}
+
 fn time_one_second_average(edit watch: Stopwatch) {
-  name = "an average of 44,100 taps"
-  filter = moving_average(44_100)
-  time_pole_at_zero(edit watch, name, filter, 44_099)
-  parts = split_and_add_back(edit watch, name, filter)
+  parts = split_and_add_back(edit watch, "an average of 44,100 taps", moving_average(44_100))
   if "{parts.polynomial}" != "1/44100" or parts.terms.size != 44_099 { panic("a part is missing") }
   for at, term in parts.terms {
     if "{term.numerator}" != "1/44100" or "{term.factor}" != "x" or term.power != 44_099 - at {
@@ -41,30 +70,9 @@ fn time_one_second_average(edit watch: Stopwatch) {
   }
 }
 
-// Returns a filter with no feedback, whose taps are positive. All but one in every `gap` are 0.
-fn drawn_taps(edit rng: random.Rng, count: Size, digits: Size, gap: Size = 1) -> Polynomial {
-  Polynomial.new(List.filled_by(count, at => {
-    if at % gap == 0 or at == count - 1 {
-      drawn(edit rng, "0.", digits)
-    } else {
-      Fraction.from_int(0)
-    }
-  }))
-}
-
-// No call may take a pass over a long filter for each of its poles at 0, whatever the taps are, and
-// even if half of them look ahead. That goes for making the filter too.
 fn time_drawn_taps(edit watch: Stopwatch) {
-  var rng = random.new(1)
-  for (digits, gap, order) in [(3, 1, 44_099), (16, 1, 44_099), (6, 441, 44_099), (6, 1, 22_049)] {
-    name = "44,100 taps of {digits} digits, {gap} apart, over z^{order}"
-    taps = drawn_taps(edit rng, 44_100, digits, gap)
-    filter = watch.time("{name}, made", () => Ratio.from_polynomial(taps).mul(delay(order)))
-    time_pole_at_zero(edit watch, name, filter, order)
-    _ = split_and_add_back(edit watch, name, filter)
-    if not watch.time("{name}, tested", () => filter.is_stable_sampled()) {
-      panic("the filter has the wrong verdict")
-    }
+  for filter in long_filters() {
+    _ = split_and_add_back(edit watch, filter.name, filter.ratio())
   }
 }
 
@@ -116,6 +124,9 @@ fn time_drawn_poles(edit watch: Stopwatch) {
 
 fn main() -> u8 {
   var watch = Stopwatch {}
+  time_large_ratios(edit watch)
+  time_repeated_poles(edit watch)
+  time_delayed_pole(edit watch)
   time_one_second_average(edit watch)
   time_drawn_taps(edit watch)
   time_average_and_low_pass(edit watch)

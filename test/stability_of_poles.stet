@@ -1,8 +1,8 @@
-// Fails if a filter that's 1,000 samples long isn't tested for stability in seconds.
+// Fails if a ratio of high order, or a long filter, isn't tested for stability in time.
 import polyratio { Fraction, Ratio }
 import random
-import ./samples { delay, drawn, moving_average, sparse }
-import ./stopwatch { Stopwatch }
+import ./samples { delay, drawn, long_filters, moving_average, sparse }
+import ./stopwatch { Stopwatch, size_factor }
 
 fn judge(edit watch: Stopwatch, name: Str, filter: Ratio, expected: Bool) {
   if watch.time(name, () => filter.is_stable_sampled()) != expected {
@@ -74,10 +74,58 @@ fn time_delay_lines(edit watch: Stopwatch) {
   }
 }
 
+fn time_drawn_taps(edit watch: Stopwatch) {
+  for filter in long_filters() {
+    judge(edit watch, "{filter.name}, tested", filter.ratio(), true)
+  }
+}
+
+// Returns 1/(z - pole), where the pole is `start` and then random digits.
+fn lag(edit rng: random.Rng, start: Str, digits: Size) -> Ratio {
+  Ratio.variable().sub(Ratio.constant(drawn(edit rng, start, digits))).reciprocal()
+}
+
+// A filter of order 40 has to be answered in time, even if its poles are long and only just inside
+// the circle, or outside it. Its coefficients have 40 times as many digits as a pole.
+fn time_long_poles(edit watch: Stopwatch) {
+  var rng = random.new(1)
+  for digits in [3, 30] {
+    (inside, outside) = ("0.{"9".repeat(digits)}", "1.{"0".repeat(digits)}")
+    var others = Ratio.from_int(1)
+    for _ in 0..39 { others = others.mul(lag(edit rng, inside, digits)) }
+    for start in [inside, outside] {
+      filter = others.mul(lag(edit rng, start, digits))
+      name = "a filter of order 40, whose last pole is near {start}"
+      judge(edit watch, name, filter, start == inside)
+    }
+  }
+}
+
+// Returns (x + 1)(x + 2)...(x + count).
+fn rising(count: Size) -> Ratio {
+  var total = Ratio.from_int(1)
+  for root in 1..=count {
+    total = total.mul(Ratio.variable().add(Ratio.from_int(root)))
+  }
+
+  total
+}
+
+fn time_many_poles_in_s(edit watch: Stopwatch) {
+  (size, one) = (size_factor(), Ratio.from_int(1))
+  watch.check_scaled("stability at degree {80 * size}", () => {
+    stable = one.div(rising(80 * size))
+    stable.is_stable() and not stable.mul(Ratio.from_ints([1], [1, 0, 7])).is_stable()
+  })
+}
+
 fn main() -> u8 {
   var watch = Stopwatch {}
   time_common_filters(edit watch)
   time_delay_lines(edit watch)
+  time_drawn_taps(edit watch)
+  time_long_poles(edit watch)
+  time_many_poles_in_s(edit watch)
 
   watch.exit_code()
 }
