@@ -1,7 +1,12 @@
 # polyratio
-A Stet package for ratios of polynomials in one variable, as in filters, feedback loops and counting formulas. It cancels common factors, and remembers the holes that this leaves. It has limits, partial fractions and stability tests for continuous and sampled systems, and it finds all the gains at which a loop is stable. Every number is an exact fraction of any size.
+This is a Stet package for working with one polynomial divided by another, such as a filter, a feedback loop or a counting formula. You can combine these ratios, evaluate them, take their limits, split them into partial fractions and test whether they're stable. You can also find all the gains at which a loop is stable. Every number is an exact fraction of any size.
 
-Add it to your project with `stet add PATH/TO/THIS/FOLDER local/polyratio`.
+The package cancels common factors, but remembers where your formula was undefined. There are two kinds of such points.
+- A **pole** is a root of the denominator that's left after canceling. The ratio grows without bound near it, as 1/x does near 0.
+- A **hole** is a point where the formula divides by zero, although the canceled ratio has a value there. For instance, (x^2 - 1)/(x - 1) is x + 1 with a hole at 1, and it prints as `x + 1, where x - 1 != 0`.
+
+## Getting started
+Add the package to your project with `stet add PATH/TO/THIS/FOLDER local/polyratio`. This program makes a ratio, splits it and evaluates it, and then closes a feedback loop and tests it. The comments at the ends of its lines show what it prints.
 
 ```stet
 import local/polyratio { Fraction, Ratio }
@@ -27,8 +32,49 @@ fn main() {
 
 demo/main.stet is a longer program, which tunes a motor's position loop.
 
+## The basic calls
+### Fractions
+| To | Call |
+|-|-|
+| Make a number | `Fraction.parse("-0.25")` or `"2/3"`, `from_int(n)`, `from_ints(n, d)`, or `new(n, d)` with big integers |
+| Do arithmetic | `add`, `sub`, `mul`, `div`, `neg` |
+| Compare it | `a.compare(b)` and `sign()` are -1, 0 or 1. There are also `==` and `is_zero()` |
+| Read it | `numerator` and `denominator` are big integers, in lowest terms |
+| Get a float | `to_float()` gives the nearest one, which is 0 for a tiny number. It gives none if the number is too large for a float |
+
+`parse` fails with `NotANumber` if it can't read the text. The other calls fail with `DivisionByZero` if they would divide by zero.
+
+### Polynomials
+| To | Call |
+|-|-|
+| Make a polynomial | `Polynomial.new(fractions)` or `from_ints(ints)`, with the highest power first |
+| Do arithmetic | `add`, `sub`, `mul`, `neg` |
+| Divide it | `a.div_rem(b)` gives the quotient and the remainder, or fails with `DivisionByZero` |
+| Read it | `coefficients()`, `coefficient(power)`, `is_zero()`, and `degree()`, which is -1 for the zero polynomial |
+| Evaluate it | `evaluate(point)` gives a fraction |
+| Print it | `"{polynomial}"`, or `text_in("s")` for another variable |
+
+### Ratios
+| To | Call |
+|-|-|
+| Make a ratio | `Ratio.new(numerator, denominator)`, `from_ints(ints, ints)`, `from_polynomial(p)`, `constant(fraction)`, `from_int(n)`, `variable()` |
+| Do arithmetic | `add`, `sub`, `mul`, `div`, `neg`, `reciprocal`, `pow` |
+| Work out f(g(x)) | `f.substitute(g)` |
+| Close a loop | `g.feedback(h)` for G/(1 + GH), or `g.feedback(h, :positive)` for G/(1 - GH) |
+| Read it after canceling | `numerator()`, `denominator()`, and a polynomial's `coefficients()` |
+| See its holes | `holes()` is the polynomial whose roots they are, be they rational, irrational or complex. There are also `has_holes()` and `without_holes()` |
+| Evaluate it | `evaluate(point)` gives `:value(v)`, `:hole(limit)` or `:pole(order)` |
+| Take a limit | `limit_from_left(point)`, `limit_from_right(point)`, `limit_at_plus_infinity()` and `limit_at_minus_infinity()` give `:finite(v)`, `:plus_infinity` or `:minus_infinity`. `limit_at(point)` is none if the two sides disagree |
+| Split it | `partial_fractions()` has a `polynomial`, `terms` of the form `numerator / factor^power`, and the `holes`. Its `sum()` is the ratio again |
+| Test its stability | `is_stable()` is true if every root of the denominator has a negative real part, and `is_stable_sampled()` if every one is inside the unit circle. A polynomial has both, for its own roots |
+| Print it | `"{ratio}"`, or `text_in("s")` for another variable |
+
+- A result is undefined wherever its formula is, and `==` compares holes too. So `x/x` isn't 1 until you call `without_holes()`. A call whose result would be defined nowhere fails with `DivisionByZero`.
+- **A canceled pole doesn't count against stability.** If `holes().is_stable()` is true too, then no unstable pole was canceled. A closed loop also has holes at the poles of its parts, so that test can be false for a sound loop around an unstable plant. A `Loop` tells the two apart. In z, test the holes with `is_stable_sampled()`.
+- Partial fractions are over square-free factors, so poles of the same order stay together: `1/(x^2 - 1)` is one term.
+
 ## Testing a sampled filter
-A ratio doesn't know whether it's in s or in z, so choose the test that suits it. A pole on the boundary fails either one.
+A continuous system is written in the variable s, and a sampled one in z. A ratio doesn't know which it is, so choose the test that suits it. A pole on the boundary fails either one.
 
 | The ratio is | Call | It's true if every pole is |
 |-|-|-|
@@ -60,9 +106,9 @@ fn main() {
 - Long filters and hundreds of holes are fine. See "What's quick and what's slow" below.
 
 ## Tuning a loop
-Give a `Loop` the ratios in series around it, in any order. N is the product of their numerators and D of their denominators, with nothing canceled between parts. At a gain K, the loop's modes are the roots of D + KN.
+Give a `Loop` the ratios in series around it, in any order. N is the product of their numerators and D of their denominators, with nothing canceled between parts. At a gain K, the roots of D + KN are the loop's **modes**, and they all have to be left of the imaginary axis for it to be stable.
 
-**A `Loop` is in s, so its verdicts and gains aren't for sampled systems.** For a loop in z, close it with `feedback` at the gain that you want, and call `is_stable_sampled()` on the result. That doesn't see a pole that cancels.
+**A `Loop` is in s, so its verdicts and gains aren't for sampled systems.** For those, see "Testing a loop in z" below.
 
 ```stet
 import local/polyratio { Fraction, Loop, Ratio }
@@ -107,27 +153,36 @@ fn main() {
 - A loop has a hidden mode if N and D share a root on or right of the axis, and `factor` is their greatest common factor. It's ill-posed at a gain where D + KN is zero or has a lower degree than D.
 - The ranges of a loop of order 20 with six-digit coefficients usually take under half a second. Twenty parts whose poles and zeros are all far apart take two, and forty parts can take twenty. `Loop.new` also tests each part's holes, which takes a tenth of a second for the 190 of a ladder of 20 steps.
 
-## The other calls
-| To | Call |
-|-|-|
-| Make a number | `Fraction.parse("-0.25")` or `"2/3"`, `from_int(n)`, `from_ints(n, d)`, or `new(n, d)` with big integers |
-| Compare two numbers | `a.compare(b)` is -1, 0 or 1 |
-| Make a polynomial | `Polynomial.new(fractions)` or `from_ints(ints)`, with the highest power first |
-| Make a ratio | `Ratio.new(numerator, denominator)`, `from_ints(ints, ints)`, `from_polynomial(p)`, `constant(fraction)`, `from_int(n)`, `variable()` |
-| Do arithmetic | `add`, `sub`, `mul`, `div`, `neg`, `reciprocal`, `pow` |
-| Work out f(g(x)) | `f.substitute(g)` |
-| Close a loop | `g.feedback(h)` for G/(1 + GH), or `g.feedback(h, :positive)` for G/(1 - GH) |
-| Read it after canceling | `numerator()`, `denominator()`, and a polynomial's `coefficients()` |
-| See its holes | `holes()` is the polynomial whose roots they are, be they rational, irrational or complex. There are also `has_holes()` and `without_holes()` |
-| Evaluate it | `evaluate(point)` gives `:value(v)`, `:hole(limit)` or `:pole(order)` |
-| Take a limit | `limit_from_left(point)`, `limit_from_right(point)`, `limit_at_plus_infinity()` and `limit_at_minus_infinity()` give `:finite(v)`, `:plus_infinity` or `:minus_infinity`. `limit_at(point)` is none if the two sides disagree |
-| Split it | `partial_fractions()` has a `polynomial`, `terms` of the form `numerator / factor^power`, and the `holes`. Its `sum()` is the ratio again |
-| Test its stability | `is_stable()` is true if every root of the denominator has a negative real part, and `is_stable_sampled()` if every one is inside the unit circle. A polynomial has both, for its own roots |
-| Print it | `"{ratio}"`, or `text_in("s")` for another variable |
+## Testing a loop in z
+You can close a loop in z with `feedback` and call `is_stable_sampled()` on the result, but **that doesn't see a pole that cancels.** So test D + KN instead. A `Loop` gives it as `characteristic(gain)`, which is the same in any variable.
 
-- A result is undefined wherever its formula is, and `==` compares holes too. So `x/x` isn't 1 until you call `without_holes()`. A call whose result would be defined nowhere fails with `DivisionByZero`.
-- **A canceled pole doesn't count against stability.** If `holes().is_stable()` is true too, then no unstable pole was canceled. A closed loop also has holes at the poles of its parts, so that test can be false for a sound loop around an unstable plant. A `Loop` tells the two apart. In z, test the holes with `is_stable_sampled()`.
-- Partial fractions are over square-free factors, so poles of the same order stay together: `1/(x^2 - 1)` is one term.
+```stet
+import local/polyratio { Fraction, Loop, Ratio }
+
+fn main() {
+  // The controller (z - 2)/(2z) hides the plant's pole at 2, so the closed loop looks stable.
+  controller = Ratio.from_ints([1, -2], [2, 0])
+  plant = Ratio.from_ints([1], [1, -2])
+  closed = controller.mul(plant).feedback(Ratio.from_int(1))
+  Console.print(closed.text_in("z"))  // 1/(2z + 1), where z^2 - 2z != 0
+  Console.print("{closed.is_stable_sampled()}")  // true
+
+  // D + KN still has that root.
+  gain = Fraction.from_int(1)
+  hiding = Loop.new([controller, plant]).characteristic(gain)
+  Console.print(hiding.text_in("z"))  // 2z^2 - 3z - 2
+  Console.print("{hiding.is_stable_sampled()}")  // false
+
+  // A loop around 3/(2z - 4) really does move the pole inside the circle.
+  sound = Loop.new([Ratio.from_ints([3], [2, -4])]).characteristic(gain)
+  Console.print(sound.text_in("z"))  // 2z - 1
+  Console.print("{sound.is_stable_sampled()}")  // true
+}
+```
+
+- **`Loop.new` judges a part's holes as if they were in s.** It refuses a harmless hole at z = 0, and accepts an unstable one at z = -2. So if a part has holes, test them with `holes().is_stable_sampled()`, and then pass its `without_holes()`.
+- This test doesn't notice a loop that's ill-posed. To rule that out, check that D + KN has the same `degree()` as it has at a gain of 0.
+- As in s, a pole that's canceled inside one part can go unseen, so give the parts separately.
 
 ## What's quick and what's slow
 There's no limit on size, so bound any degree or exponent that comes from outside. These times are for a built program, and hold for other coefficients of about the same length.
@@ -149,6 +204,7 @@ The stability tests are quick because they work to only as many digits as the ve
 ## What's proved
 The proofs say what a call gives if it returns. That it does return, and how soon, is only tested.
 - **Fractions.** Adding, subtracting, multiplying, dividing and comparing them is exact.
+- **Polynomials.** Adding, subtracting, multiplying and evaluating them is exact. The quotient from `div_rem` times the divisor, plus the remainder, is the polynomial that was divided.
 - **Your coefficients.** `Polynomial.new` and `from_ints`, and each way to make a ratio, give just the polynomial or ratio that you wrote. `coefficients()` gives the same polynomial back.
 - **Values.** `add`, `sub`, `mul`, `div`, `neg`, `reciprocal`, `pow`, `substitute` and `feedback` give their formula's value wherever the formula has one.
 - **Holes.** Those calls, and each way to make a ratio, give a result that's undefined exactly where its formula is. That's at every complex number, so no irrational or complex hole is forgotten, and none is invented.
@@ -174,10 +230,19 @@ A bug in one of these would panic, and not give a wrong answer. The proofs rely 
 - The divisions that should be exact leave no remainder.
 
 ## What's only tested
-- That canceling is complete, that fractions are in lowest terms, and that `holes()` has each hole once and no pole. So it's only tested that `==` is true of equal ratios, and that `sum()` has every one of the ratio's poles. What's canceled is proved to be a common factor, but not to be the greatest. The tests check canceling with Euclid's algorithm, and compare each operation with a model that works its formula out at rational, irrational and complex points.
-- That a stable ratio is called stable, by either test. The tests build polynomials from known roots, including irrational ones, ones on the imaginary axis or within 10^-45 of it, and ones on the unit circle or within 10^-100 of it. They also compare the two tests with each other on delay lines.
-- That a loop gets the right refusal, and the first verdict that fits. The tests compare the verdicts with a plain model of their definitions.
-- That a gain lies in the ranges exactly when its verdict is stable, that the ends are exact, and that their bounds and digits are true. The method rests on Orlando's formula and Descartes's rule of signs (algebra/critical_gains.stet and algebra/real_roots.stet). The tests compare the ranges with the verdicts of generated loops, at each end or within 10^-70 on both sides of it, and try ends that are 10^-100 apart.
-- That the partial fractions' terms are as simple as promised, and are in order.
-- That calls end and don't panic. The scripts in test/ put a time limit on long chains of steps, long sums, poles of high order, loops of order 20, filters of order 40, long filters and piled-up holes.
-- `has_holes()`, parsing and printing.
+Tests check each of these statements, but no proof covers them.
+- Canceling is complete, fractions are in lowest terms, and `holes()` has each hole once and no pole. So it's only tested that `==` is true of equal ratios, and that `sum()` has every one of the ratio's poles. What's canceled is proved to be a common factor, but not to be the greatest. The tests check canceling with Euclid's algorithm, and compare each operation with a model that works its formula out at rational, irrational and complex points.
+- A stable ratio is called stable, by either test. The tests build polynomials from known roots, including irrational ones, ones on the imaginary axis or within 10^-45 of it, and ones on the unit circle or within 10^-100 of it. They also compare the two tests with each other on delay lines.
+- A loop gets the right refusal, and the first verdict that fits. The tests compare the verdicts with a plain model of their definitions.
+- A gain lies in the ranges exactly when its verdict is stable. The ends are exact, and their bounds and digits are true. The method rests on Orlando's formula and Descartes's rule of signs (algebra/critical_gains.stet and algebra/real_roots.stet). The tests compare the ranges with the verdicts of generated loops, at each end or within 10^-70 on both sides of it, and try ends that are 10^-100 apart.
+- The partial fractions' terms are as simple as promised, and are in order.
+- Calls end and don't panic. The scripts in test/ put a time limit on long chains of steps, long sums, poles of high order, loops of order 20, filters of order 40, long filters and piled-up holes.
+- `div_rem` leaves a remainder of lower degree than the divisor.
+- `has_holes()`, `to_float()`, parsing and printing give the right answers.
+
+## Working on the package
+Before you commit, run `stet prove --thorough` and then `stet test --thorough --scripts`.
+- polyratio.stet and ratio/ hold the calls on ratios and loops.
+- algebra/ holds the numbers, polynomials and stability tests that those are built on. A file whose name ends in `_proof` has the lemmas for the file that it's named after.
+- tests/ checks the answers that a user sees.
+- test/ times large jobs, and each script is named for the calls that it times.

@@ -76,6 +76,15 @@ test "a loop's characteristic polynomial shows a mode that closing the loop hide
   expect sound.text_in("z") == "2z - 1" and sound.is_stable_sampled()
 }
 
+test "a loop judges a part's holes in s, so in z they need a test of their own" {
+  (harmless, growing) = (ratio([1, 0], [2, 1, 0]), ratio([1, 2], [2, 5, 2]))
+  expect harmless.holes().is_stable_sampled() and not growing.holes().is_stable_sampled()
+  expect Loop([harmless]) fails :unstable_hole(0)
+  expect Loop([each(harmless.without_holes(), growing)])
+    .characteristic(fraction(0))
+    .is_stable_sampled()
+}
+
 test "one pole in forty decides" {
   others = product(List.filled_by(39, at => ([41, -1 - at], 1)))
   (last, expected) = each((40, true), (41, false), (42, false), (-40, true), (-41, false))
