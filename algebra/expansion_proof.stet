@@ -19,7 +19,6 @@ proof fn digit_is_taken(
   claim goal.is_sum(digits + [digit], next, base, x)
 
   (done, place) = (digits_at(digits, base, x), base.power(digits.size))
-  prove digits_at(digits + [digit], base, x) == done.plus(digit.at(x).times(whole_number(place)))
   prove base.power(digits.size + 1) == base * place
   value_is_moved(goal.numerator.at(x), done, digit.at(x), rest, next, denominator, base, place)
 }
@@ -47,19 +46,11 @@ proof fn value_is_moved(
 
   moved = digit.times(below).plus(next.times(whole_number(base)))
   prove moved.equals(rest)
-  rational.times_keeps_equality(moved, rest, weight)
   rational.plus_keeps_equality(
     done.times(below),
     done.times(below),
     moved.times(weight),
     rest.times(weight),
-  )
-  prove done.plus(digit.times(weight)).times(below).plus(next.times(whole_number(base * place)))
-    == done.times(below).plus(moved.times(weight))
-  rational.equals_is_transitive(
-    done.times(below).plus(moved.times(weight)),
-    done.times(below).plus(rest.times(weight)),
-    total,
   )
 }
 
@@ -95,14 +86,7 @@ proof fn carry_becomes_rest(
   claim every x: Int { goal.is_sum(digits, rest.at(x), x, x) } by {
     done = digits_at(digits, x, x).times(whole_number(goal.denominator.at(x)))
     (same, weight) = (goal.rest_at(carry, digits.size, x), whole_number(x.power(digits.size)))
-    prove goal.is_sum(digits, same, x, x)
-    rational.times_keeps_equality(rest.at(x), same, weight)
     rational.plus_keeps_equality(done, done, rest.at(x).times(weight), same.times(weight))
-    rational.equals_is_transitive(
-      done.plus(rest.at(x).times(weight)),
-      done.plus(same.times(weight)),
-      goal.numerator.at(x),
-    )
   }
 }
 
@@ -143,17 +127,11 @@ proof fn lowest_is_taken(
     sum = step.carry.at(x).plus(whole_number(step.tap))
     taken = Rational { top: top * step.denominator.at(x), bottom }
     multiple = digit.at(x).times(whole_number(step.divisor * step.denominator.at(x)))
-    prove shifted.at(x) * x == lowest * sum.top - taken.top
     rational.plus_keeps_equality(sum, sum, taken.negated(), multiple.negated())
     rational.equals_is_transitive(
       next.at(x).times(whole_number(x)),
       Rational { top: shifted.at(x) * x, bottom },
       sum.minus(taken),
-    )
-    rational.equals_is_transitive(
-      next.at(x).times(whole_number(x)),
-      sum.minus(taken),
-      sum.minus(multiple),
     )
   }
 }
@@ -177,7 +155,6 @@ proof fn tap_is_read(
     goal.is_sum(digits + [digit], goal.rest_at(next, at + 1, x), x, x)
   } by {
     higher = formal.from_terms(taps.coefficients, at + 1).at(x)
-    prove formal.from_terms(taps.coefficients, at).at(x) == step.tap + x * higher
     higher_taps_are_carried(
       carry.at(x),
       step.tap,

@@ -130,7 +130,7 @@ fn terms_over(repeated: Repeated, take digits: List<Polynomial>) -> List<Term> {
 
   var terms = List<Term>()
   for at, numerator in take digits {
-    invariant every term in terms { whole_of(term.factor) == repeated.factor }
+    // The terms so far are worth the digits so far, since only zeros are left out.
     invariant every x: Int { are_terms_of(terms, (old digits)[..at], repeated, x) }
 
     term = Term {

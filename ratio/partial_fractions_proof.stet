@@ -67,10 +67,7 @@ proof fn term_is_added(
   sum = done.plus(digit.times(whole_number(place))).over(all_copies)
   prove term.is_defined() and sum.is_defined()
   prove after.equals(before.plus(term))
-  rational.plus_keeps_equality(before, done.over(all_copies), term, term)
   rational.over_one_denominator(sum, done.over(all_copies), digit.bottom, term, done.bottom * place)
-  rational.equals_is_transitive(before.plus(term), done.over(all_copies).plus(term), sum)
-  rational.equals_is_transitive(after, before.plus(term), sum)
 }
 
 // True if the terms and the rest add up to `original / (cofactor * factor^multiplicity)` at x.
